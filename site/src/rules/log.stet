@@ -1,0 +1,94 @@
+// The log has every song that the station plays in the week, in order.
+import ./clock
+import ./mix { Mix }
+import ./rotation { hours_in_week }
+
+// `hour` counts from the start of the week, and `minute` from the start of that hour.
+pub data Play { hour: Size, minute: Size, category: Size, turn: Size, song: Size }
+
+spec fn turns_taken(plays: [Play], category: Size) -> Int {
+  plays.count(play => play.category == category)
+}
+
+// Each play is its category's next turn, and has the song for that turn.
+spec fn is_in_rotation(mix: Mix, plays: [Play]) -> Bool {
+  every at, play in plays {
+    play.category < mix.categories.size
+      and play.turn == turns_taken(plays[..at], play.category)
+      and play.song == mix.categories[play.category].rotation().song_at(play.turn)
+  }
+}
+
+// The chart and the suggestions work from a Rotation alone, which takes the turns to come `slots`
+// to an hour. This says that the log agrees.
+spec fn is_in_its_hour(mix: Mix, play: Play) -> Bool {
+  category = mix.categories.get(play.category) else return false
+  play.hour * category.slots <= play.turn < (play.hour + 1) * category.slots
+}
+
+pub fn of_week(mix: Mix) -> List<Play> {
+  claim result.size == hours_in_week * mix.slots
+  claim every at, play in result {
+    play.hour == at / mix.slots and play.category == clock.running_order(mix)[at % mix.slots]
+  }
+
+  claim is_in_rotation(mix, result)
+  claim every play in result { is_in_its_hour(mix, play) }
+
+  order = clock.running_order(mix)
+  var turns: List<Size> = List.filled(mix.categories.size, 0), plays = List<Play>()
+  for hour in 0..hours_in_week {
+    invariant plays.size == hour * mix.slots
+    invariant every index, taken in turns { taken == turns_taken(plays, index) }
+    invariant every index, taken in turns { taken == hour * mix.categories[index].slots }
+
+    for slot, category in order {
+      invariant plays.size == hour * mix.slots + slot
+      invariant every index, taken in turns { taken == turns_taken(plays, index) }
+      invariant every index, taken in turns {
+        taken == hour * mix.categories[index].slots + order[..slot].count_of(index)
+      }
+
+      turn = turns[category]
+      prove order[..slot].count_of(category) < order.count_of(category)
+      song = mix.categories[category].rotation().song_at(turn)
+      plays.push(Play { hour, minute: clock.start_minute(slot, mix), category, turn, song })
+      turns[category] += 1
+    }
+  }
+
+  plays
+}
+
+// Within a category, no song returns until all the others have played.
+pub proof fn no_song_returns_early(mix: Mix, plays: [Play], first: Size, again: Size, other: Size) {
+  require plays == of_week(mix) and first < again < plays.size
+  require plays[again].category == plays[first].category and plays[again].song == plays[first].song
+  require other < mix.categories[plays[first].category].songs and other != plays[first].song
+  claim any at in first + 1..again {
+    plays[at].category == plays[first].category and plays[at].song == other
+  }
+
+  category = plays[first].category
+  prove turns_taken(plays[..first + 1], category) == plays[first].turn + 1
+  no_turn_is_skipped(plays, category, first + 1, again)
+  prove plays[first].turn < plays[again].turn
+  rotation.others_play_first(
+    mix.categories[category].rotation(),
+    plays[first].turn,
+    plays[again].turn,
+    other,
+  )
+}
+
+proof fn no_turn_is_skipped(plays: [Play], category: Size, from: Size, to: Size) {
+  require from <= to <= plays.size
+  claim turns_taken(plays[..from], category) <= turns_taken(plays[..to], category)
+  claim every turn in turns_taken(plays[..from], category)..turns_taken(plays[..to], category) {
+    any at in from..to {
+      plays[at].category == category and turns_taken(plays[..at], category) == turn
+    }
+  }
+
+  if from < to { no_turn_is_skipped(plays, category, from, to - 1) }
+}

@@ -1,0 +1,21 @@
+import ./samples { three_way }
+
+type FewSlots = Int where 0 <= it <= 3
+type FewSongs = Int where 1 <= it <= 12
+
+test "each list carries on from where the last hour left it" {
+  plays = of_week(three_way((2, 3), (0, 5), (1, 2)))
+  expect plays.size == 504
+  expect plays[..7].map(play => "{play.hour}:{play.minute} {play.category}/{play.song}")
+    == ["0:0 0/0", "0:20 0/1", "0:40 2/0", "1:0 0/2", "1:20 0/0", "1:40 2/1", "2:0 0/1"]
+}
+
+test "a song returns only after all the rest of its list" (slots: FewSlots, songs: FewSongs) {
+  var played = Set<Size>()
+  for play in of_week(three_way((1, 7), (slots, songs), (0, 5))) {
+    if play.category != 1 { continue }
+    if played.size == songs { played = Set() }
+    expect not played.has(play.song)
+    played.add(play.song)
+  }
+}
