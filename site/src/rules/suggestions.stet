@@ -1,0 +1,62 @@
+// Nearby list sizes, and which of them are worth changing to.
+import ./repeats { LookBack }
+import ./rotation { ListSize, Rotation, max_songs }
+
+// A size is nearby if it adds or drops no more than this many songs.
+pub const reach = 5
+const max_offers = 3
+
+// `repeats` is what the week would have with a list of this size.
+pub data Candidate { key songs: ListSize, repeats: Size }
+
+fn repeats_with(rotation: Rotation, songs: ListSize, look_back: LookBack) -> Size {
+  repeats.count(Rotation { ..rotation, songs }, look_back)
+}
+
+// The present size and those on either side, from the smallest up.
+pub fn nearby(rotation: Rotation, look_back: LookBack) -> List<Candidate> {
+  claim every it in result { it.repeats == repeats_with(rotation, it.songs, look_back) }
+  claim every it in result { is_near(rotation, it.songs) }
+  claim every songs: ListSize {
+    if is_near(rotation, songs) {
+      any it in result { it.songs == songs }
+    }
+  }
+
+  var found = List<Candidate>()
+  for songs in max(1, rotation.songs - reach)..=min(max_songs, rotation.songs + reach) {
+    found.push(Candidate { songs, repeats: repeats_with(rotation, songs, look_back) })
+  }
+
+  found
+}
+
+spec fn is_near(rotation: Rotation, songs: ListSize) -> Bool {
+  -reach <= songs - rotation.songs <= reach
+}
+
+// A size mustn't mend the count that's showing at the cost of the one that isn't.
+fn is_better(rotation: Rotation, songs: ListSize, look_back: LookBack) -> Bool {
+  repeats_with(rotation, songs, look_back) < repeats.count(rotation, look_back)
+    and LookBack.all.all(way => repeats_with(rotation, songs, way) <= repeats.count(rotation, way))
+}
+
+// The sizes to offer. Those with the fewest repeats come first, and then the smallest changes.
+pub fn offers(rotation: Rotation, look_back: LookBack) -> List<Candidate> {
+  claim every offer in result {
+    resized = Rotation { ..rotation, songs: offer.songs }
+    offer.repeats == repeats.count(resized, look_back)
+      and offer.repeats < repeats.count(rotation, look_back)
+      and every way: LookBack { repeats.count(resized, way) <= repeats.count(rotation, way) }
+  }
+
+  claim every offer in result { is_near(rotation, offer.songs) }
+  claim every songs: ListSize {
+    if is_near(rotation, songs) and is_better(rotation, songs, look_back) { not result.is_empty() }
+  }
+
+  var better = nearby(rotation, look_back).filter(it => is_better(rotation, it.songs, look_back))
+  better.sort_by(it => (it.repeats, (it.songs - rotation.songs).abs()))
+  better.truncate(max_offers)
+  better
+}
