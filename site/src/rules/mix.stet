@@ -3,7 +3,7 @@
 import ./rotation { ListSize, Rotation, Share, max_slots }
 
 // Each category of a mix has a color of its own, which limits how many there can be.
-pub type Color = coral | teal | gold | violet | blue | pink
+pub type Color = violet | teal | gold | blue | pink | lime
 
 pub data Category { name: Text, color: Color, slots: Share, songs: ListSize }
 

@@ -28,7 +28,7 @@ test "a full hour can't grow" {
 }
 
 test "a mix needs from 1 to 20 slots" {
-  eleven = Category { name: "Hits", color: :coral, slots: 11, songs: 9 }
+  eleven = Category { name: "Hits", color: :violet, slots: 11, songs: 9 }
   expect Mix.from([]) is none and Mix.from([eleven, eleven]) is none
   expect Mix.from([eleven])?.slots == 11
 }

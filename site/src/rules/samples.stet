@@ -9,7 +9,7 @@ pub fn three_way(
   oldies: (Share, ListSize),
 ) -> Mix {
   categories: List<Category> = [
-    Category { name: "Hits", color: :coral, slots: hits.0, songs: hits.1 },
+    Category { name: "Hits", color: :violet, slots: hits.0, songs: hits.1 },
     Category { name: "New songs", color: :teal, slots: new_songs.0, songs: new_songs.1 },
     Category { name: "Oldies", color: :gold, slots: oldies.0, songs: oldies.1 },
   ]

@@ -1,0 +1,21 @@
+// The mix that's being worked on, and which of its categories is in view.
+import ../rules/mix { Mix, Trade }
+import ../rules/rotation { ListSize }
+import ../rules/samples
+
+pub var current = samples.first_mix()
+
+var picked: Size = 0
+pub live selected: Size = if @picked < @current.categories.size { @picked } else { 0 }
+pub live category = @current.categories[@selected]
+
+pub fn select(index: Size) { @picked = index }
+
+fn change(make_change: fn(edit Mix)) { make_change(edit @current) }
+
+pub fn trade(wanted: Trade) { change(it => it.trade(wanted)) }
+
+pub fn resize_list(index: Size, songs: ListSize) {
+  change(it => it.resize_list(index, songs))
+  select(index)
+}

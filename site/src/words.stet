@@ -1,0 +1,21 @@
+// How the page writes times and amounts.
+import ./rules/rotation { Rotation }
+
+// A span such as "45 min", "8 h 20 min" or "2 d 7 h". From two days up, it's to the nearest hour.
+pub fn span(minutes: Int) -> Text {
+  if minutes < 60 { return "{minutes} min" }
+  if minutes < 48 * 60 { return two_units(minutes / 60, "h", minutes % 60, "min") }
+  hours = (minutes + 30) / 60
+  two_units(hours / 24, "d", hours % 24, "h")
+}
+
+fn two_units(large: Int, large_unit: Str, small: Int, small_unit: Str) -> Text {
+  if small == 0 { "{large} {large_unit}" } else { "{large} {large_unit} {small} {small_unit}" }
+}
+
+expect span(45) == "45 min" and span(60) == "1 h" and span(1470) == "24 h 30 min"
+expect span(2880) == "2 d" and span(3329) == "2 d 7 h" and span(3330) == "2 d 8 h"
+
+pub fn turnover(rotation: Rotation) -> Text {
+  if rotation.turnover_minutes() is some(minutes) { span(minutes) } else { "off air" }
+}
