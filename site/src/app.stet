@@ -1,5 +1,7 @@
 import icons { Icon }
+import widgets/tooltips
 import ./views/mixer { Mixer }
+import ./views/week { Week }
 
 view Page() {
   <div class="studio">
@@ -7,6 +9,9 @@ view Page() {
       <h1><Icon name={icons.radio_tower}/>"Radio Rotation Shares"</h1>
       <Mixer/>
     </aside>
-    <main></main>
+    <main>
+      <Week/>
+    </main>
+    <tooltips.Tooltips/>
   </div>
 }

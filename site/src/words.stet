@@ -19,3 +19,22 @@ expect span(2880) == "2 d" and span(3329) == "2 d 7 h" and span(3330) == "2 d 8 
 pub fn turnover(rotation: Rotation) -> Text {
   if rotation.turnover_minutes() is some(minutes) { span(minutes) } else { "off air" }
 }
+
+pub const days: List<Text> = ["Mon", "Tue", "Wed", "Thu", "Fri", "Sat", "Sun"]
+
+// An hour of the day, such as "8 am". It takes an hour of the week too.
+pub fn hour_name(hour: Int) -> Text { "{(hour + 11) % 12 + 1} {half_of_day(hour)}" }
+
+fn half_of_day(hour: Int) -> Str {
+  if hour % 24 < 12 { "am" } else { "pm" }
+}
+
+expect [0, 11, 12, 23, 32].map(hour_name) == ["12 am", "11 am", "12 pm", "11 pm", "8 am"]
+
+// Joins items as a sentence would, as in "a, b and c".
+pub fn listed(items: [Text]) -> Text {
+  if items.size < 2 { return items.join("") }
+  "{items[..items.size - 1].join(", ")} and {items[items.size - 1]}"
+}
+
+expect listed(["a"]) == "a" and listed(["a", "b", "c"]) == "a, b and c"

@@ -1,0 +1,82 @@
+import test_tabs { BrowserTab, css, open_tab }
+import ../steps { set_songs, trade }
+
+with test_tabs
+
+fn headline(tab: BrowserTab) -> Text { tab.texts(css(".verdict h2"))[0] }
+
+// The days, hours and slots count from 0.
+fn bar(day: Int, hour: Int, slot: Int, classes: Str = "") -> Text {
+  css(
+    ".day:nth-of-type({day + 2}) .hour:nth-child({hour + 1}) .play{classes}:nth-child({slot + 1})"
+  )
+}
+
+test "the first screen exposes hits that are stuck at the same hours" {
+  tab = open_tab("/")
+  expect tab.texts(css(".verdict > *")) == [
+    "Every song lands at the same hour every day",
+    "With 20 songs and 5 slots an hour, the list comes around every 4 h. That fits a day exactly, so each day is a copy of Monday.",
+  ]
+  expect tab.count(css(".play")) == 840 and tab.count(css(".play.repeat")) == 720
+  expect tab.count(bar(0, 23, 4, ".repeat")) == 0 and tab.count(bar(1, 0, 0, ".repeat")) == 1
+  expect tab.texts(css("[role=tab] .badge")) == ["720 same-hour repeats"]
+}
+
+test "one more hit sets them moving" {
+  tab = open_tab("/")
+  tab.click("More songs in Hits")
+  expect tab.texts(css(".verdict > *")) == [
+    "No song plays in the same hour as the day before",
+    "With 21 songs and 5 slots an hour, the list comes around every 4 h 12 min.",
+  ]
+  expect tab.count(css(".play.repeat")) == 0 and tab.count(css("[role=tab] .badge")) == 0
+
+  // The first song has turn 6 × 21 = 126, which is the second in Tuesday's second hour.
+  expect tab.attribute(bar(1, 1, 1, ".followed"), "data-tip") == "Paper Satellites · Tue 1 am"
+}
+
+test "a list that repeats every other day shows on the longer look back" {
+  tab = open_tab("/")
+  set_songs(tab, "Oldies", "192")
+  expect tab.count(css(".play.repeat")) == 0
+  tab.type("Flag the same hour as", "any earlier day")
+  expect headline(tab) == "480 of 672 plays are in the same hour as any earlier day"
+  expect tab.count(css(".play.repeat")) == 480
+}
+
+test "the verdict counts the stuck songs when only some are" {
+  tab = open_tab("/")
+  for _ in 0..2 { trade(tab, "More slots for Hits", "Add a slot to the hour") }
+  set_songs(tab, "Hits", "169")
+  expect headline(tab) == "24 songs land at the same hour every day"
+}
+
+test "a song is followed from its bar or from the picker" {
+  tab = open_tab("/")
+  tab.click(bar(2, 1, 0))
+  expect tab.value("Song to follow") == "5" and tab.count(css(".play.followed")) == 42
+  expect tab.texts(css(".story")) == [
+    "Plays 42 times, in 6 of the day's 24 hours. It's on at 1 am, 5 am, 9 am, 1 pm, 5 pm and 9 pm every day.",
+  ]
+
+  tab.type("Song to follow", "20. Reckless Mirrors")
+  expect tab.count(bar(0, 3, 4, ".followed")) == 1
+}
+
+test "when the followed song is cut from the list, the first is followed" {
+  tab = open_tab("/")
+  tab.type("Song to follow", "20. Reckless Mirrors")
+  tab.click("Fewer songs in Hits")
+  expect tab.value("Song to follow") == "0" and tab.count(css(".play.followed")) == 45
+}
+
+test "a category with no slots has an empty week" {
+  tab = open_tab("/")
+  for _ in 0..3 {
+    trade(tab, "Fewer slots for New songs", "Give a slot to Hits")
+  }
+
+  expect headline(tab) == "This list is off the air" and tab.count(css(".play")) == 0
+  expect tab.texts(css(".story")) == ["Doesn't play this week."]
+}
