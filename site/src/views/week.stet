@@ -7,6 +7,7 @@ import ../state/desk
 import ../state/lens
 import ../words
 import ./follow { Follow }
+import ./sizes { Sizes }
 import ./week_chart { WeekChart }
 
 pub view Week() {
@@ -37,6 +38,7 @@ pub view Week() {
       </hgroup>
       <WeekChart category={desk.category}/>
       <Follow/>
+      <Sizes rotation={desk.category.rotation()}/>
     </tabs.Panel>
   </section>
 }

@@ -1,0 +1,61 @@
+// How the nearby list sizes would do, and buttons for those that would do better.
+import ../rules/repeats
+import ../rules/rotation { Rotation }
+import ../rules/suggestions { Candidate }
+import ../state/desk
+import ../state/lens
+import ../words
+
+pub view Sizes(rotation: Rotation) {
+  live count = repeats.count(rotation, lens.look_back)
+  live offers = suggestions.offers(rotation, lens.look_back)
+
+  <div class="sizes">
+    <div>
+      <h3>"Same-hour repeats by list size"</h3>
+      <NearbyBars rotation={rotation}/>
+    </div>
+    // This takes the focus when the offer that had it goes.
+    <div tabindex="-1">
+      <h3>"Suggested sizes"</h3>
+      <div class="offers">
+        for offer in @offers {
+          <Offer rotation={rotation} offer={offer} count={@count}/>
+        }
+        if @offers.is_empty() { <p class="no-offer">{why_no_offer(@count)}</p> }
+      </div>
+    </div>
+  </div>
+}
+
+fn why_no_offer(count: Int) -> Text {
+  if count == 0 {
+    return "This list has no same-hour repeats, so there's nothing to suggest."
+  }
+
+  "No size within {suggestions.reach} songs does better. Try trading a slot, or a much longer list."
+}
+
+view NearbyBars(rotation: Rotation) {
+  live nearby = suggestions.nearby(rotation, lens.look_back)
+  live tallest = max(1, @nearby.map(it => it.repeats).max() else 0)
+
+  <ol class="bars">
+    for it in @nearby {
+      <li class.current={it.songs == rotation.songs} class.clear={it.repeats == 0}>
+        <span class="songs">"{it.songs}"</span>
+        <span class="sr-only">" songs, repeats: "</span>
+        <span class="column" style.--fill={F64(it.repeats) / F64(@tallest)}></span>
+        <span class="count">"{it.repeats}"</span>
+      </li>
+    }
+  </ol>
+}
+
+view Offer(rotation: Rotation, offer: Candidate, count: Int) {
+  <button class="plain offer" on.click={desk.resize_list(desk.selected, offer.songs)}>
+    <strong>"Use {offer.songs.with_noun("song", "songs")}"</strong>
+    <span>"Repeats: {count.with_commas()} → {offer.repeats.with_commas()}"</span>
+    <small>"Back every {words.turnover(Rotation { ..rotation, songs: offer.songs })}"</small>
+  </button>
+}

@@ -1,0 +1,43 @@
+import test_tabs { css, open_tab }
+import ../steps { set_songs, trade }
+
+with test_tabs
+
+test "the bars give each nearby size's repeats" {
+  tab = open_tab("/")
+  expect tab.texts(css(".bars .songs")).join(" ") == "15 16 17 18 19 20 21 22 23 24 25"
+  expect tab.texts(css(".bars .count")).join(" ") == "720 0 576 0 0 720 0 0 0 720 0"
+  expect tab.texts(css(".bars .current .songs")) == ["20"]
+}
+
+test "taking an offer clears the repeats, and then nothing is offered" {
+  tab = open_tab("/")
+  expect tab.texts(css(".offer strong")) == ["Use 19 songs", "Use 21 songs", "Use 18 songs"]
+  expect tab.texts(css(".offer > *"))[1..3] == ["Repeats: 720 → 0", "Back every 3 h 48 min"]
+
+  tab.click(css(".offer strong", text: "Use 21 songs"))
+  expect tab.value("Songs in Hits") == "21" and tab.count(css(".play.repeat, .offer")) == 0
+  expect tab.is_visible("This list has no same-hour repeats, so there's nothing to suggest.")
+}
+
+test "an offer resizes the list in view, and leaves the chart with the count that it promised" {
+  tab = open_tab("/")
+  tab.click(css(".strip.color-teal .name"))
+  tab.type("Flag the same hour as", "any earlier day")
+  set_songs(tab, "New songs", "10")
+
+  // An hour of the day has 21 turns in the week, which reach all of 14 songs and leave 7 repeats.
+  expect tab.texts(css(".offer > *"))[..2] == ["Use 15 songs", "Repeats: 264 → 144"]
+  expect tab.texts(css(".offer > *"))[3..5] == ["Use 14 songs", "Repeats: 264 → 168"]
+  tab.click(css(".offer strong", text: "Use 14 songs"))
+  expect tab.count(css(".play.repeat")) == 168
+  expect tab.value("Songs in New songs") == "14" and tab.value("Songs in Hits") == "20"
+}
+
+test "a list that's far too short is told that no nearby size helps" {
+  tab = open_tab("/")
+  trade(tab, "More slots for Hits", "Take a slot from Oldies")
+  set_songs(tab, "Hits", "1")
+  expect tab.count(css(".offer")) == 0
+  expect tab.has_text(css(".no-offer"), "No size within 5 songs does better.")
+}
