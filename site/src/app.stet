@@ -1,5 +1,6 @@
 import icons { Icon }
 import widgets/tooltips
+import ./views/hour_log { HourLog }
 import ./views/mixer { Mixer }
 import ./views/week { Week }
 
@@ -11,6 +12,7 @@ view Page() {
     </aside>
     <main>
       <Week/>
+      <HourLog/>
     </main>
     <tooltips.Tooltips/>
   </div>

@@ -25,6 +25,11 @@ pub const days: List<Text> = ["Mon", "Tue", "Wed", "Thu", "Fri", "Sat", "Sun"]
 // An hour of the day, such as "8 am". It takes an hour of the week too.
 pub fn hour_name(hour: Int) -> Text { "{(hour + 11) % 12 + 1} {half_of_day(hour)}" }
 
+// A time such as "8:05 am".
+pub fn time_name(hour: Int, minute: Int) -> Text {
+  "{(hour + 11) % 12 + 1}:{minute.zero_pad(2)} {half_of_day(hour)}"
+}
+
 fn half_of_day(hour: Int) -> Str {
   if hour % 24 < 12 { "am" } else { "pm" }
 }

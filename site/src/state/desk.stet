@@ -1,9 +1,11 @@
 // The mix that's being worked on, and which of its categories is in view.
+import ../rules/log
 import ../rules/mix { Mix, Trade }
 import ../rules/rotation { ListSize }
 import ../rules/samples
 
 pub var current = samples.first_mix()
+pub live plays = log.of_week(@current)
 
 var picked: Size = 0
 pub live selected: Size = if @picked < @current.categories.size { @picked } else { 0 }

@@ -1,0 +1,25 @@
+// The week's log as a spreadsheet.
+import csv
+import ../words
+import ./log
+import ./mix { Mix }
+import ./repeats { LookBack }
+import ./rotation { hours_in_day }
+import ./titles
+
+pub fn to_csv(mix: Mix, look_back: LookBack) -> Text {
+  var file = csv.Writer.for_people(',')
+  file.write_row(["Day", "Time", "Category", "Song", "Same hour as {look_back.label}"])
+  for play in log.of_week(mix) {
+    category = mix.categories[play.category]
+    file.write_row([
+      words.days[play.hour / hours_in_day],
+      "{(play.hour % hours_in_day).zero_pad(2)}:{play.minute.zero_pad(2)}",
+      category.name,
+      titles.of(category, play.song),
+      if repeats.is_repeat(category.rotation(), play.turn, look_back) { "yes" } else { "no" },
+    ])
+  }
+
+  file.take_text()
+}
