@@ -1,0 +1,53 @@
+// When typical listeners have the radio on.
+import ./rotation { days_in_week, hours_in_day }
+
+const minutes_in_day = hours_in_day * 60
+
+pub type Day = Int where 0 <= it < days_in_week
+pub type MinuteOfDay = Int where 0 <= it < minutes_in_day
+
+// A spell of listening. One whose `to` comes before its `from` runs past midnight.
+pub data Spell { from: MinuteOfDay, to: MinuteOfDay }
+
+// Each of the spells begins on each of the days.
+pub data Habit { days: List<Day>, spells: List<Spell> }
+
+pub fn Habit.is_listening(self, minute_of_week: Int) -> Bool {
+  (day, minute) = (minute_of_week / minutes_in_day, minute_of_week % minutes_in_day)
+  @spells.any(spell => if spell.from <= spell.to {
+    spell.from <= minute < spell.to and @has_day(day)
+  } else {
+    (minute >= spell.from and @has_day(day)) or (minute < spell.to and @has_day(day - 1))
+  })
+}
+
+pub fn Habit.has_day(self, day: Int) -> Bool { @days.any(it => it == day) }
+
+pub table Listener | label: Str {
+  commuter         | "Commuter"
+  school_run       | "School run"
+  office           | "Office"
+  weekender        | "Weekender"
+}
+
+const weekdays: List<Day> = [0, 1, 2, 3, 4]
+
+pub fn Listener.usual_habit(self) -> Habit {
+  match self {
+    :commuter => Habit {
+      days: weekdays,
+      spells: [spell((7, 30), (8, 15)), spell((17, 15), (18, 0))],
+    }
+    :school_run => Habit {
+      days: weekdays,
+      spells: [spell((8, 0), (8, 20)), spell((15, 0), (15, 20))],
+    }
+    :office => Habit { days: weekdays, spells: [spell((9, 0), (12, 0)), spell((13, 0), (17, 0))] }
+    :weekender => Habit { days: [5, 6], spells: [spell((10, 0), (13, 0))] }
+  }
+}
+
+// Each time is an hour and a minute.
+fn spell(from: (Int, Int), to: (Int, Int)) -> Spell {
+  Spell { from: from.0 * 60 + from.1, to: to.0 * 60 + to.1 }
+}
