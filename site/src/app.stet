@@ -1,6 +1,7 @@
 import icons { Icon }
 import widgets/tooltips
 import ./views/hour_log { HourLog }
+import ./views/listeners { Listeners }
 import ./views/mixer { Mixer }
 import ./views/week { Week }
 
@@ -12,6 +13,7 @@ view Page() {
     </aside>
     <main>
       <Week/>
+      <Listeners/>
       <HourLog/>
     </main>
     <tooltips.Tooltips/>

@@ -1,4 +1,5 @@
 // How the page writes times and amounts.
+import ./rules/habits { Habit, Spell }
 import ./rules/rotation { Rotation }
 
 // A span such as "45 min", "8 h 20 min" or "2 d 7 h". From two days up, it's to the nearest hour.
@@ -43,3 +44,18 @@ pub fn listed(items: [Text]) -> Text {
 }
 
 expect listed(["a"]) == "a" and listed(["a", "b", "c"]) == "a, b and c"
+
+// Days such as "Mon–Fri" or "Sat and Sun".
+pub fn days_of(habit: Habit) -> Text {
+  sorted = habit.days.sorted()
+  names = sorted.map(day => days[day])
+  is_a_run = sorted.size > 2 and sorted[sorted.size - 1] - sorted[0] == sorted.size - 1
+  if is_a_run { "{names[0]}–{names[names.size - 1]}" } else { listed(names) }
+}
+
+expect days_of(Habit { days: [3, 1, 2], spells: [] }) == "Tue–Thu"
+expect days_of(Habit { days: [0, 2, 3], spells: [] }) == "Mon, Wed and Thu"
+
+pub fn spell_name(spell: Spell) -> Text {
+  "{time_name(spell.from / 60, spell.from % 60)} to {time_name(spell.to / 60, spell.to % 60)}"
+}

@@ -1,0 +1,62 @@
+// A listener's week, with a disc for each song that they hear, beside those that they hear most.
+import ../rules/diary { Diary, Hearing }
+import ../rules/rotation { hours_in_day }
+import ../rules/titles
+import ../state/desk
+import ../words
+
+const max_most_heard = 5
+
+pub view DiaryView(diary: Diary) {
+  <div class="diary">
+    <div class="days">
+      for day, name in words.days key day {
+        hearings = diary.hearings.filter(it => it.play.hour / hours_in_day == day)
+        if hearings.is_empty() { continue }
+        <div class="diary-day">
+          <small>{name}</small>
+          <div class="discs">
+            for i, hearing in hearings key i { <Disc hearing={hearing}/> }
+          </div>
+        </div>
+      }
+      <ul class="legend">
+        <li><span class="disc"></span>"First time this week"</li>
+        <li><span class="disc again">"3"</span>"Third time, in its category's color"</li>
+      </ul>
+    </div>
+    <MostHeard hearings={diary.most_heard()}/>
+  </div>
+}
+
+view Disc(hearing: Hearing) {
+  category = desk.current.categories.get(hearing.play.category) else return
+  tip = "{titles.of(category, hearing.play.song)} · {words.time_name(hearing.play.hour, hearing.play.minute)}"
+
+  <span
+    class="disc color-{category.color.name}"
+    class.again={hearing.times > 1}
+    role="img"
+    aria-label="{tip}, heard {hearing.times.with_noun("time", "times")}"
+    data-tip={tip}
+  >
+    if hearing.times > 1 { "{hearing.times}" }
+  </span>
+}
+
+view MostHeard(hearings: [Hearing]) {
+  <div class="most-heard">
+    <h3>"Heard most"</h3>
+    if hearings.is_empty() { <p class="muted">"They never hear a song twice."</p> }
+    <ol>
+      for i, hearing in hearings[..min(hearings.size, max_most_heard)] key i {
+        category = desk.current.categories.get(hearing.play.category) else continue
+        <li>
+          <span class="dot color-{category.color.name}"></span>
+          <span class="clipped">{titles.of(category, hearing.play.song)}</span>
+          <strong>"×{hearing.times}"</strong>
+        </li>
+      }
+    </ol>
+  </div>
+}

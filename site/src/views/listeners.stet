@@ -1,0 +1,60 @@
+// The typical listeners, and the week as one of them hears it.
+import icons { Icon }
+import widgets/tabs
+import ../rules/diary { Diary }
+import ../rules/habits { Habit, Listener }
+import ../state/desk
+import ../words
+import ./diary_view { DiaryView }
+
+pub view Listeners() {
+  var listener = Listener.commuter
+  live habit = @listener.usual_habit()
+  live heard = diary.keep(@habit, desk.plays)
+
+  <section class="panel" id="listeners">
+    <hgroup>
+      <h2>"Who keeps hearing the same songs?"</h2>
+      <p>"For a listener, a repeat is any song that they've already heard this week."</p>
+    </hgroup>
+    <tabs.Tabs
+      id="listener"
+      class="people"
+      aria-label="Listener"
+      items={Listener.all}
+      selected={@listener}
+      on.select={@listener = value}
+    >
+      view label(person) { <Person listener={person}/> }
+    </tabs.Tabs>
+    <tabs.Panel id="listener" class="stack">
+      <div class="row">
+        <p class="habit">{summary(@habit, @heard)}</p>
+      </div>
+      <DiaryView diary={@heard}/>
+    </tabs.Panel>
+  </section>
+}
+
+view Person(listener: Listener) {
+  live percent = diary.keep(listener.usual_habit(), desk.plays).percent_repeats()
+
+  <span class="who">
+    match listener {
+      :commuter => <Icon name={icons.car}/>
+      :school_run => <Icon name={icons.backpack}/>
+      :office => <Icon name={icons.briefcase}/>
+      :weekender => <Icon name={icons.coffee}/>
+    }
+    {listener.label}
+  </span>
+  <span><strong class="percent">"{@percent}%"</strong>" repeats"</span>
+  <span class="gauge"><span style.width="{@percent}%"></span></span>
+}
+
+fn summary(habit: Habit, heard: Diary) -> Text {
+  spells = words.listed(habit.spells.map(words.spell_name))
+  songs = heard.hearings.size.with_noun("song", "songs")
+  repeats = heard.repeats().with_noun("repeat", "repeats")
+  "Listens {words.days_of(habit)}, {spells}. Hears {songs}, including {repeats}."
+}

@@ -1,0 +1,39 @@
+// The figures here were worked out apart from this program, by playing the week from queues.
+import test_tabs { css, open_tab }
+import ../steps { set_songs }
+
+with test_tabs
+
+test "the commuter hears the stuck hits on every drive" {
+  tab = open_tab("/")
+  expect tab.texts(css(".percent")) == ["39%", "55%", "59%", "29%"]
+  expect tab.texts(css(".habit")) == [
+    "Listens Mon–Fri, 7:30 am to 8:15 am and 5:15 pm to 6:00 pm. Hears 90 songs, including 35 repeats.",
+  ]
+  expect tab.count(css(".discs .disc")) == 90 and tab.count(css(".discs .again")) == 35
+  expect tab.texts(css(".diary-day:nth-child(5) .color-violet")) == List.filled(7, "5")
+  expect tab.texts(css(".most-heard .clipped"))[..3]
+    == ["Plastic Horizon", "Reckless Mirrors", "Paper Satellites"]
+  expect tab.texts(css(".most-heard strong")) == List.filled(5, "×5")
+}
+
+test "one more hit spares everyone but the office, which listens all day" {
+  tab = open_tab("/")
+  tab.click("More songs in Hits")
+  expect tab.texts(css(".percent")) == ["26%", "25%", "59%", "21%"]
+  expect tab.texts(css(".most-heard strong")) == ["×3", "×3", "×2", "×2", "×2"]
+}
+
+test "another listener's diary has only their days" {
+  tab = open_tab("/")
+  tab.click(css(".who", text: "Weekender"))
+  expect tab.texts(css(".diary-day small")) == ["Sat", "Sun"]
+  expect tab.count(css(".discs .disc")) == 72 and tab.count(css(".discs .again")) == 21
+}
+
+test "with long enough lists, nobody hears a song twice" {
+  tab = open_tab("/")
+  for category in ["Hits", "New songs", "Oldies"] { set_songs(tab, category, "999") }
+  expect tab.texts(css(".percent")) == ["0%", "0%", "0%", "0%"]
+  expect tab.is_visible("They never hear a song twice.")
+}
