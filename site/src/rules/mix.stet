@@ -5,7 +5,14 @@ import ./rotation { ListSize, Rotation, Share, max_slots }
 // Each category of a mix has a color of its own, which limits how many there can be.
 pub type Color = violet | teal | gold | blue | pink | lime
 
-pub data Category { name: Text, color: Color, slots: Share, songs: ListSize }
+// `titles` name the first songs on the list. Any beyond its size are kept in case it grows again.
+pub data Category {
+  name: Text,
+  color: Color,
+  slots: Share,
+  songs: ListSize,
+  titles: List<Text> = [],
+}
 
 pub fn Category.rotation(self) -> Rotation { Rotation { slots: @slots, songs: @songs } }
 
@@ -14,9 +21,16 @@ pub type HourSize = Int where 1 <= it <= max_slots
 // Other files can't write these fields, so only the functions here have to keep the hour filled.
 pub type Mix { pub readonly slots: HourSize, pub readonly categories: List<Category> }
   claim @categories.sum(category => category.slots) == @slots
+  claim have_own_colors(@categories)
 
-// Returns none unless the categories' slots make an hour of a size that's allowed.
+fn have_own_colors(categories: [Category]) -> Bool {
+  Color.all.all(color => categories.count(category => category.color == color) <= 1)
+}
+
+// Returns none unless the categories' slots make an hour of a size that's allowed, and their colors
+// differ.
 pub fn Mix.from(take categories: List<Category>) -> Mix? {
+  if not have_own_colors(categories) { return none }
   slots = try HourSize.of(categories.sum(category => category.slots))
   Mix { slots, categories }
 }
@@ -67,4 +81,38 @@ pub fn Mix.resize_list(edit self, index: Size, songs: ListSize) {
   claim @categories[index].rotation() == Rotation { slots: old @categories[index].slots, songs }
 
   @categories[index].songs = songs
+}
+
+// A different number of titles resizes the list to hold them.
+pub fn Mix.relabel(edit self, index: Size, name: Str, titles: [Text]) {
+  require index < @categories.size
+
+  if titles.size != @categories[index].titles.size and ListSize.of(titles.size) is some(songs) {
+    @resize_list(index, songs)
+  }
+
+  @categories[index] = Category { ..@categories[index], name, titles }
+}
+
+pub fn Mix.unused_color(self) -> Color? {
+  Color.all.first_where(color => @categories.count(category => category.color == color) == 0)
+}
+
+const new_list_size = 31
+
+// A new category has no slots until one is traded to it. Returns its index, or none if the mix has
+// no room for another.
+pub fn Mix.add_category(edit self, name: Str) -> Size? {
+  color = try @unused_color()
+  @categories.push(Category { name, color, slots: 0, songs: new_list_size })
+  @categories.size - 1
+}
+
+// The heir takes over the slots of the category that goes.
+pub fn Mix.remove_category(edit self, index: Size, heir: Size) {
+  require index < @categories.size and heir < @categories.size and index != heir
+  claim @slots == old @slots
+
+  @categories[heir].slots += @categories[index].slots
+  _ = @categories.remove(index)
 }

@@ -29,6 +29,14 @@ test "a full hour can't grow" {
 
 test "a mix needs from 1 to 20 slots" {
   eleven = Category { name: "Hits", color: :violet, slots: 11, songs: 9 }
-  expect Mix.from([]) is none and Mix.from([eleven, eleven]) is none
+  expect Mix.from([]) is none and Mix.from([eleven, Category { ..eleven, color: :teal }]) is none
   expect Mix.from([eleven])?.slots == 11
+}
+
+test "a category that's removed leaves its slots to another, and its color to the next" {
+  var mix = samples.first_mix()
+  mix.remove_category(0, 2)
+  expect shares(mix) == [3, 9]
+  expect mix.add_category("Local") == 2
+  expect shares(mix) == [3, 9, 0] and mix.categories[2].color == :violet
 }

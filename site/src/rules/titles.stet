@@ -1,5 +1,8 @@
-// Made-up titles, since a repeat is easier to spot by name than by number.
+// Songs' titles. A list that has none gets made-up ones, since a repeat is easier to spot by name
+// than by number.
+import unicode
 import ./mix { Category, Color }
+import ./rotation { max_songs }
 
 const first_words = words_of("""
   Paper Neon Midnight Golden Electric Velvet Lonely Summer Silver Wild Broken Little Northern
@@ -19,15 +22,45 @@ fn words_of(text: Str) -> List<Text> {
   text.replace("\n", " ").split(' ').list().map(word => "{word}")
 }
 
+pub fn of(category: Category, song: Size) -> Text {
+  if category.titles.is_empty() { return made_up(category.color, song) }
+  category.titles.get(song) else "{category.name} #{song + 1}"
+}
+
 // A title goes by the category's color, so it stays put as the mix changes. Once every pair of
 // words has been used, the pairs come again with a number.
-pub fn of(category: Category, song: Size) -> Text {
-  serial = song * Color.all.size + Int(category.color)
+fn made_up(color: Color, song: Size) -> Text {
+  serial = song * Color.all.size + Int(color)
   first = serial % first_words.size
   last = (serial / first_words.size + first * 12) % last_words.size
   part = serial / (first_words.size * last_words.size) + 1
   title = "{first_words[first]} {last_words[last]}"
   if part == 1 { title } else { "{title}, Pt. {part}" }
+}
+
+// Reads a title from each line that isn't blank.
+pub fn parse(text: Str) -> List<Text> {
+  text.lines().map(line => "{unicode.trim(line)}").filter(title => not title.is_empty())
+}
+
+// Says why these can't be one category's titles. A song that was listed twice would return early,
+// and one that was in two categories would be counted as two songs.
+pub fn problem(titles: [Text], other_categories: [Category]) -> Text? {
+  if titles.size > max_songs {
+    return "A list holds up to {max_songs} songs, and this has {titles.size}."
+  }
+
+  var homes = Map<Text, Text>()
+  for category in other_categories {
+    for title in category.titles { homes[unicode.name_key(title)] = category.name }
+  }
+
+  for title in titles {
+    if homes.get(unicode.name_key(title)) is some(home) { return "“{title}” is already in {home}." }
+    homes[unicode.name_key(title)] = "this list"
+  }
+
+  none
 }
 
 test "no two songs in a mix are given the same title" {

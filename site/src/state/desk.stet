@@ -21,3 +21,18 @@ pub fn resize_list(index: Size, songs: ListSize) {
   change(it => it.resize_list(index, songs))
   select(index)
 }
+
+pub fn relabel(index: Size, name: Str, titles: [Text]) {
+  change(it => it.relabel(index, name, titles))
+  select(index)
+}
+
+pub fn add_category(name: Str, titles: [Text]) {
+  change(it => if it.add_category(name) is some(index) { it.relabel(index, name, titles) })
+  select(@current.categories.size - 1)
+}
+
+pub fn remove_category(index: Size, heir: Size) {
+  change(it => it.remove_category(index, heir))
+  select(if heir < index { heir } else { heir - 1 })
+}

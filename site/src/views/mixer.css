@@ -14,7 +14,8 @@ ul { display: grid; grid-template-columns: minmax(0, 1fr); gap: 0.5rem; margin: 
   transition: border-color 0.2s, background-color 0.2s;
 }
 .strip.selected { border-color: var(--tone); background: color-mix(in oklab, var(--tone) 11%, transparent) }
-.name { grid-area: 1 / 1 / 2 / -1; display: flex; align-items: center; justify-content: start; gap: 0.5rem; min-width: 0; min-height: 1.75rem; font-weight: 700 }
+.name { grid-area: 1 / 1 / 2 / -1; display: flex; align-items: center; justify-content: start; gap: 0.5rem; min-width: 0; margin-inline-end: 2rem; font-weight: 700 }
+.pencil { grid-area: 1 / 3; justify-self: end; margin-inline-end: -0.4rem; color: var(--muted-foreground) }
 .setting { display: grid; grid-template-rows: auto 1fr; gap: 0.15rem; align-items: center }
 .setting small { color: var(--muted-foreground) }
 .result { text-align: end }

@@ -4,10 +4,13 @@ import ../rules/mix { Category }
 import ../rules/rotation { ListSize }
 import ../state/desk
 import ../words
+import ./category_dialog { CategoryDialog }
 import ./record { Record }
 import ./trade_menu { HourStepper, ShareStepper }
 
 pub view Mixer() {
+  var is_adding = false
+
   <section class="mixer" aria-label="The hour">
     <header>
       <h2>"The hour"</h2>
@@ -15,19 +18,41 @@ pub view Mixer() {
     </header>
     <Record/>
     <ul>
-      for index, category in desk.current.categories key index {
-        <Strip index={index} category={category}/>
+      for category in desk.current.categories key category.color {
+        <Strip category={category}/>
       }
     </ul>
+    if desk.current.unused_color() is not none {
+      <button class="ghost" on.click={@is_adding = true}>
+        <Icon name={icons.plus}/>"Add a category"
+      </button>
+    }
+    if @is_adding {
+      <CategoryDialog index={none} on.close={@is_adding = false}/>
+    }
   </section>
 }
 
-view Strip(index: Size, category: Category) {
+view Strip(category: Category) {
+  var is_editing = false
+  index = desk.current.categories.find_where(it => it.color == category.color) else return
+
   <li class="strip color-{category.color.name}" class.selected={index == desk.selected}>
     <button class="plain name" aria-pressed={index == desk.selected} on.click={desk.select(index)}>
       <span class="dot"></span>
       <span class="clipped">{category.name}</span>
     </button>
+    <button
+      class="icon ghost small pencil"
+      aria-label="Edit {category.name}"
+      data-tip="Edit its name and titles"
+      on.click={@is_editing = true}
+    >
+      <Icon name={icons.pencil}/>
+    </button>
+    if @is_editing {
+      <CategoryDialog index={index} on.close={@is_editing = false}/>
+    }
     <div class="setting">
       <small>"Slots"</small>
       <ShareStepper party={index} name={category.name} slots={category.slots}/>

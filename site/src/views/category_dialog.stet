@@ -1,0 +1,74 @@
+// Edits a category's name and titles, or removes it. With no index, it adds a category.
+import unicode
+import widgets/dialog
+import ../rules/mix { Category }
+import ../rules/titles
+import ../state/desk
+
+pub view CategoryDialog(index: Size?, on.close) {
+  var name: Text = category_at(index)?.name else ""
+  var lines = category_at(index).map(it => it.titles.join("\n")) else ""
+  live listed = titles.parse(@lines)
+  live others = desk.current.categories.filter(it => it.color != category_at(index)?.color)
+  live problem = problem_with(@name, @listed, @others)
+
+  fn save() {
+    match index {
+      some(at) => desk.relabel(at, unicode.trim(@name), @listed)
+      none => desk.add_category(unicode.trim(@name), @listed)
+    }
+
+    on.close()
+  }
+
+  <dialog.AlertDialog aria-label="Category" on.close={on.close()}>
+    <form on.submit={save()}>
+      <h2>
+        if index is none { "Add a category" } else { "Edit category" }
+      </h2>
+      <label>"Name" <input autofocus maxlength="30" value={edit @name}/></label>
+      <label>
+        "Titles"
+        <textarea rows="6" value={edit @lines}></textarea>
+        <small>"One to a line, in playing order. Leave this empty for made-up titles."</small>
+      </label>
+      if @problem is some(why) { <p class="alert danger" role="alert">{why}</p> }
+      <footer>
+        <button type="button" on.click={on.close()}>"Cancel"</button>
+        <button class="primary" disabled={unicode.trim(@name).is_empty() or @problem is not none}>
+          "Save"
+        </button>
+      </footer>
+    </form>
+    if index is some(at) and not @others.is_empty() { <Removal index={at}/> }
+  </dialog.AlertDialog>
+}
+
+fn category_at(index: Size?) -> Category? { desk.current.categories.get(try index) }
+
+fn problem_with(name: Str, listed: [Text], others: [Category]) -> Text? {
+  if others.any(it => unicode.name_key(it.name) == unicode.name_key(name)) {
+    return "Another category has that name."
+  }
+
+  titles.problem(listed, others)
+}
+
+view Removal(index: Size) {
+  <div class="removal">
+    <small>"Or remove this category, and give its slots to:"</small>
+    <div class="row">
+      for heir, category in desk.current.categories key category.color {
+        if heir == index { continue }
+        <button
+          class="small"
+          aria-label="Remove, and give its slots to {category.name}"
+          on.click={desk.remove_category(index, heir)}
+        >
+          <span class="dot color-{category.color.name}"></span>
+          {category.name}
+        </button>
+      }
+    </div>
+  </div>
+}

@@ -1,0 +1,89 @@
+import test_tabs { BrowserTab, css, open_tab }
+import ../steps { shares, trade, turnovers }
+
+with test_tabs
+
+fn type_titles(tab: BrowserTab, category: Str, lines: Str) {
+  tab.click("Edit {category}")
+  tab.type(css("textarea"), lines)
+}
+
+fn add(tab: BrowserTab, name: Str) {
+  tab.click("Add a category")
+  tab.type("Name", name)
+  tab.click("Save")
+}
+
+test "pasted titles become the list, and outlast a change of size or name" {
+  tab = open_tab("/")
+  type_titles(tab, "Hits", " Jolene\n\nRespect \nHelp!\n")
+  tab.click("Save")
+  options = css("[aria-label='Song to follow'] option")
+  expect tab.texts(options) == ["1. Jolene", "2. Respect", "3. Help!"]
+
+  tab.click("Fewer songs in Hits")
+  tab.click("Edit Hits")
+  tab.type("Name", "Power")
+  tab.click("Save")
+  expect tab.texts(options) == ["1. Jolene", "2. Respect"]
+  for _ in 0..2 { tab.click("More songs in Power") }
+  expect tab.texts(options)[2..] == ["3. Help!", "4. Power #4"]
+}
+
+test "a title can't be listed twice, or in two categories" {
+  tab = open_tab("/")
+  type_titles(tab, "Hits", "Jolene\nRespect\njolene")
+  expect tab.is_visible("“jolene” is already in this list.") and tab.is_disabled("Save")
+  tab.type(css("textarea"), "Jolene\nRespect")
+  tab.click("Save")
+  type_titles(tab, "Oldies", "Respect")
+  expect tab.is_visible("“Respect” is already in Hits.") and tab.is_disabled("Save")
+}
+
+test "a list can have 999 titles, and no more" {
+  tab = open_tab("/")
+  tab.click("Edit Oldies")
+  tab.paste(css("textarea"), List.filled_by(999, number => "Song {number}").join("\n"))
+  tab.click("Save")
+  expect tab.value("Songs in Oldies") == "999"
+  tab.click("Edit Oldies")
+  tab.paste(css("textarea"), "\nOne more\n")
+  expect tab.is_visible("A list holds up to 999 songs, and this has 1000.")
+}
+
+test "a name can't be blank or taken, and a form that's left is forgotten" {
+  tab = open_tab("/")
+  tab.click("Edit Hits")
+  tab.type("Name", each(" ", " oldies "))
+  tab.press("enter")
+  expect tab.is_disabled("Save")
+  tab.press("escape")
+  tab.click("Edit Hits")
+  expect tab.value("Name") == "Hits"
+}
+
+test "a new category is off the air until it's given a slot" {
+  tab = open_tab("/")
+  add(tab, "Local")
+  expect shares(tab) == ["5", "3", "4", "0"] and tab.is_visible("This list is off the air")
+  trade(tab, "More slots for Local", "Take a slot from Hits")
+  expect shares(tab) == ["4", "3", "4", "1"] and turnovers(tab)[3] == "31 h"
+}
+
+test "there can be six categories" {
+  tab = open_tab("/")
+  for name in ["Local", "Soul", "Live"] { add(tab, name) }
+  expect shares(tab).size == 6 and not tab.is_visible("Add a category")
+}
+
+test "removing categories keeps the hour full, and the last one stays" {
+  tab = open_tab("/")
+  tab.click("Edit Hits")
+  tab.click("Remove, and give its slots to Oldies")
+  expect shares(tab) == ["3", "9"] and tab.texts(css(".strip.selected .name")) == ["Oldies"]
+  tab.click("Edit Oldies")
+  tab.click("Remove, and give its slots to New songs")
+  expect shares(tab) == ["12"]
+  tab.click("Edit New songs")
+  expect tab.count(css(".removal")) == 0
+}
