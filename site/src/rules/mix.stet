@@ -1,5 +1,6 @@
 // A mix divides the hour's song slots among categories. A category is known by its index in the
 // mix.
+import json { Json }
 import ./rotation { ListSize, Rotation, Share, max_slots }
 
 // Each category of a mix has a color of its own, which limits how many there can be.
@@ -22,6 +23,8 @@ pub type HourSize = Int where 1 <= it <= max_slots
 pub type Mix { pub readonly slots: HourSize, pub readonly categories: List<Category> }
   claim @categories.sum(category => category.slots) == @slots
   claim have_own_colors(@categories)
+
+pub Mix is Json
 
 fn have_own_colors(categories: [Category]) -> Bool {
   Color.all.all(color => categories.count(category => category.color == color) <= 1)

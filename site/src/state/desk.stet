@@ -1,10 +1,18 @@
 // The mix that's being worked on, and which of its categories is in view.
+import storage
+import extra/undo { History }
 import ../rules/log
 import ../rules/mix { Mix, Trade }
 import ../rules/rotation { ListSize }
 import ../rules/samples
 
-pub var current = samples.first_mix()
+var history = History<Mix>.new(max_steps: 200)
+pub live can_undo = @history.can_undo()
+pub live can_redo = @history.can_redo()
+
+// Once another tab has changed the mix, an Undo here would erase its work.
+live stored = storage.slot("mix", samples.first_mix(), on.outside_change: @history.clear())
+pub live current = @stored.value
 pub live plays = log.of_week(@current)
 
 var picked: Size = 0
@@ -13,7 +21,21 @@ pub live category = @current.categories[@selected]
 
 pub fn select(index: Size) { @picked = index }
 
-fn change(make_change: fn(edit Mix)) { make_change(edit @current) }
+fn change(make_change: fn(edit Mix)) {
+  var next = copy @current
+  @history.change(edit next, make_change)
+  @stored.set(next)
+}
+
+pub fn step_back() {
+  var next = copy @current
+  if @history.undo(edit next) { @stored.set(next) }
+}
+
+pub fn step_forward() {
+  var next = copy @current
+  if @history.redo(edit next) { @stored.set(next) }
+}
 
 pub fn trade(wanted: Trade) { change(it => it.trade(wanted)) }
 

@@ -1,0 +1,68 @@
+import test_tabs { css, open_tab }
+import ./steps { shares, trade, turnovers }
+
+with test_tabs
+
+test "changes are undone and redone one at a time, by the buttons or the keys" {
+  tab = open_tab("/")
+  expect tab.is_disabled("Undo") and tab.is_disabled("Redo")
+  trade(tab, "More slots for New songs", "Take a slot from Oldies")
+  tab.click("More songs in Hits")
+  tab.click("Undo")
+  expect tab.value("Songs in Hits") == "20" and shares(tab) == ["5", "4", "3"]
+  tab.press("ctrl+z")
+  expect shares(tab) == ["5", "3", "4"] and tab.is_disabled("Undo")
+  tab.press("ctrl+shift+z")
+  tab.click("Redo")
+  expect tab.value("Songs in Hits") == "21" and shares(tab) == ["5", "4", "3"]
+}
+
+test "undoing the category in view shows the first one instead" {
+  tab = open_tab("/")
+  tab.click("Add a category")
+  tab.type("Name", "Local")
+  tab.click("Save")
+  tab.click("Undo")
+  expect tab.texts(css(".strip.selected .name")) == ["Hits"] and tab.count(css(".play")) == 840
+}
+
+test "the mix outlasts a reload" {
+  tab = open_tab("/")
+  trade(tab, "More slots for New songs", "Take a slot from Oldies")
+  tab.reload()
+  expect turnovers(tab) == ["4 h", "6 h 15 min", "3 d 1 h"]
+}
+
+test "two tabs work on one mix, and neither can undo the other's change" {
+  (first, second) = (open_tab("/"), open_tab("/"))
+  first.click("More songs in Hits")
+  trade(second, "More slots for New songs", "Take a slot from Oldies")
+  expect turnovers(first) == ["4 h 12 min", "6 h 15 min", "3 d 1 h"] and first.is_disabled("Undo")
+}
+
+test "a form stays with its category when another tab removes the one above" {
+  (first, second) = (open_tab("/"), open_tab("/"))
+  first.click("Edit New songs")
+  first.type("Name", "Fresh")
+  second.click("Edit Hits")
+  second.click("Remove, and give its slots to Oldies")
+  first.click("Save")
+  expect first.texts(css(".strip .name")) == ["Fresh", "Oldies"]
+}
+
+test "a stored mix is used only if it fills its hour" {
+  tab = open_tab("/")
+  filled = `{"slots":9,"categories":[{"name":"Jazz","color":"blue","songs":40,"slots":9}]}`
+  tab.store(:local, "mix", filled)
+  expect shares(tab) == ["9"]
+  tab.store(:local, "mix", filled.replace("9}", "8}"))
+  tab.reload()
+  expect shares(tab) == ["5", "3", "4"]
+}
+
+test "the page still works when the browser won't store anything" {
+  tab = open_tab("/")
+  tab.set_storage_full(true)
+  for _ in 0..2 { tab.click("More songs in Hits") }
+  expect tab.value("Songs in Hits") == "22"
+}

@@ -1,0 +1,27 @@
+// What the page is for, and the buttons that act on the whole mix.
+import icons { Icon }
+import ../state/desk
+
+pub view Toolbar() {
+  <header class="row toolbar">
+    <p>"Trade slots and resize the lists, and see what a week of your station sounds like."</p>
+    <button
+      class="icon ghost"
+      aria-label="Undo"
+      data-tip="Undo"
+      disabled={not desk.can_undo}
+      on.click={desk.step_back()}
+    >
+      <Icon name={icons.undo_2}/>
+    </button>
+    <button
+      class="icon ghost"
+      aria-label="Redo"
+      data-tip="Redo"
+      disabled={not desk.can_redo}
+      on.click={desk.step_forward()}
+    >
+      <Icon name={icons.redo_2}/>
+    </button>
+  </header>
+}
