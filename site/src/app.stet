@@ -1,7 +1,9 @@
 import icons { Icon }
 import widgets/shortcuts { Command }
+import widgets/toasts
 import widgets/tooltips
 import ./state/desk
+import ./views/comparison { Comparison }
 import ./views/hour_log { HourLog }
 import ./views/listeners { Listeners }
 import ./views/mixer { Mixer }
@@ -37,8 +39,10 @@ view Page() {
       <Toolbar/>
       <Week/>
       <Listeners/>
+      <Comparison/>
       <HourLog/>
     </main>
+    <toasts.ToastList/>
     <tooltips.Tooltips/>
   </div>
 }

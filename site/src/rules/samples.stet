@@ -1,6 +1,7 @@
 // Mixes to start from.
 import ./mix { Category, Mix }
 import ./rotation { ListSize, Share }
+import ./shelf { Saved, Shelf }
 
 // Each pair is a category's slots and the size of its list.
 pub fn three_way(
@@ -18,3 +19,14 @@ pub fn three_way(
 
 // Twenty hits in five slots fit a day exactly, so a first visit has something to find and mend.
 pub fn first_mix() -> Mix { three_way((5, 20), (3, 25), (4, 220)) }
+
+// These give a first visit something to compare with.
+pub fn first_shelf() -> Shelf {
+  Shelf {
+    mixes: [
+      Saved { name: "Top 40", mix: three_way((7, 23), (3, 17), (2, 110)) },
+      Saved { name: "New music", mix: three_way((3, 23), (6, 57), (3, 170)) },
+      Saved { name: "Classics", mix: three_way((3, 19), (1, 11), (8, 450)) },
+    ],
+  }
+}

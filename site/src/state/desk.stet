@@ -37,6 +37,8 @@ pub fn step_forward() {
   if @history.redo(edit next) { @stored.set(next) }
 }
 
+pub fn open(other: Mix) { change(it => it = other) }
+
 pub fn trade(wanted: Trade) { change(it => it.trade(wanted)) }
 
 pub fn resize_list(index: Size, songs: ListSize) {

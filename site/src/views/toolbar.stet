@@ -1,8 +1,11 @@
 // What the page is for, and the buttons that act on the whole mix.
 import icons { Icon }
 import ../state/desk
+import ./save_dialog { SaveDialog }
 
 pub view Toolbar() {
+  var is_saving = false
+
   <header class="row toolbar">
     <p>"Trade slots and resize the lists, and see what a week of your station sounds like."</p>
     <button
@@ -23,5 +26,9 @@ pub view Toolbar() {
     >
       <Icon name={icons.redo_2}/>
     </button>
+    <button class="primary" on.click={@is_saving = true}>
+      <Icon name={icons.bookmark_plus}/>"Save mix"
+    </button>
   </header>
+  if @is_saving { <SaveDialog on.close={@is_saving = false}/> }
 }

@@ -1,0 +1,81 @@
+// The percentages here were worked out apart from this program, by playing the week from queues.
+import test_tabs { BrowserTab, css, open_tab }
+import ../steps { shares }
+
+with test_tabs
+
+fn names(tab: BrowserTab) -> List<Text> { tab.texts(css(".scores .mix strong")) }
+
+fn figures(tab: BrowserTab) -> List<Text> {
+  all = tab.texts(css(".scores .figure"))
+  List.filled_by(all.size / 5, row => all[row * 5..row * 5 + 5].join(" "))
+}
+
+fn save_as(tab: BrowserTab, name: Str) {
+  tab.click("Save mix")
+  tab.type("Name", name)
+  tab.press("enter")
+}
+
+test "each mix is scored, and the lowest in each column is marked" {
+  tab = open_tab("/")
+  expect names(tab) == ["Current mix", "Top 40", "New music", "Classics"]
+  expect figures(tab)
+    == ["720 39% 55% 59% 29%", "0 41% 33% 75% 33%", "0 33% 0% 56% 8%", "0 3% 0% 26% 8%"]
+  expect tab.texts(css(".lowest")).join(" ") == "0 0 0% 8% 0 3% 0% 26% 8%"
+  tab.click(css(".scores th button", text: "Commuter"))
+  expect names(tab) == ["Classics", "New music", "Current mix", "Top 40"]
+}
+
+test "a saved mix keeps its figures as the current one changes, and after a reload" {
+  tab = open_tab("/")
+  save_as(tab, " Before ")
+  tab.click("More songs in Hits")
+  tab.reload()
+  expect names(tab)[4] == "Before"
+  expect figures(tab)[0] == "0 26% 25% 59% 21%" and figures(tab)[4] == "720 39% 55% 59% 29%"
+}
+
+test "saving needs a name, and warns before it replaces a mix" {
+  tab = open_tab("/")
+  save_as(tab, "  ")
+  expect tab.is_disabled("Save")
+  tab.type("Name", "top 40")
+  expect tab.is_visible("This will replace the saved mix with that name.")
+  tab.click("Replace")
+  expect names(tab).size == 4 and figures(tab)[1] == "720 39% 55% 59% 29%"
+}
+
+test "opening a mix can be undone" {
+  tab = open_tab("/")
+  tab.click("Open Classics")
+  expect shares(tab) == ["3", "1", "8"] and tab.is_disabled("Open Classics")
+  tab.click("Undo")
+  expect shares(tab) == ["5", "3", "4"]
+}
+
+test "a deleted mix can be brought back, even if its name has been taken since" {
+  tab = open_tab("/")
+  tab.click("Delete Classics")
+  save_as(tab, "Classics")
+  tab.click("Bring it back")
+  expect names(tab)[3..] == ["Classics", "Classics (restored)"]
+  expect figures(tab)[3..] == ["720 39% 55% 59% 29%", "0 3% 0% 26% 8%"]
+}
+
+test "with nothing saved, the page says what to do" {
+  tab = open_tab("/")
+  for name in ["Top 40", "New music", "Classics"] { tab.press_in("Delete {name}", "enter") }
+  tab.reload()
+  expect names(tab) == ["Current mix"] and tab.count(css(".lowest")) == 0
+  expect tab.is_visible("Save a mix to have something to compare with.")
+}
+
+test "two tabs can each save a mix" {
+  (first, second) = (open_tab("/"), open_tab("/"))
+  first.click("Save mix")
+  first.type("Name", "North")
+  save_as(second, "South")
+  first.click("Save")
+  expect names(second)[4..] == ["South", "North"]
+}

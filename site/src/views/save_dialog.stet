@@ -1,0 +1,35 @@
+// Asks for the name under which to save the current mix.
+import unicode
+import widgets/dialog
+import widgets/toasts
+import ../rules/shelf { Saved }
+import ../state/desk
+import ../state/library
+
+pub view SaveDialog(on.close) {
+  var typed = ""
+  live name: Text = unicode.trim(@typed)
+  live is_taken = library.saved.has(@name)
+
+  fn save() {
+    library.save(Saved { name: @name, mix: desk.current })
+    toasts.show("“{@name}” is now under Compare mixes.", kind: :success)
+    on.close()
+  }
+
+  <dialog.Dialog aria-label="Save this mix" on.close={on.close()}>
+    <form on.submit={save()}>
+      <h2>"Save this mix"</h2>
+      <label>"Name" <input autofocus maxlength="40" value={edit @typed}/></label>
+      if @is_taken {
+        <p class="alert warning">"This will replace the saved mix with that name."</p>
+      }
+      <footer>
+        <button type="button" on.click={on.close()}>"Cancel"</button>
+        <button class="primary" disabled={@name.is_empty()}>
+          if @is_taken { "Replace" } else { "Save" }
+        </button>
+      </footer>
+    </form>
+  </dialog.Dialog>
+}
