@@ -8,6 +8,7 @@ import ../rules/habits { Listener }
 import ../rules/log { Play }
 import ../rules/mix { Mix }
 import ../rules/repeats
+import ../state/audience
 import ../state/desk
 import ../state/lens
 import ../state/library
@@ -38,7 +39,7 @@ fn score(name: Text?, scored: Mix) -> Score {
 }
 
 fn percent_repeats(listener: Listener, plays: [Play]) -> Int {
-  diary.keep(listener.usual_habit(), plays).percent_repeats()
+  diary.keep(audience.habit_of(listener), plays).percent_repeats()
 }
 
 // With no listener, it's the count of same-hour repeats.

@@ -3,13 +3,16 @@ import icons { Icon }
 import widgets/tabs
 import ../rules/diary { Diary }
 import ../rules/habits { Habit, Listener }
+import ../state/audience
 import ../state/desk
 import ../words
 import ./diary_view { DiaryView }
+import ./habit_dialog { HabitDialog }
 
 pub view Listeners() {
   var listener = Listener.commuter
-  live habit = @listener.usual_habit()
+  var is_editing = false
+  live habit = audience.habit_of(@listener)
   live heard = diary.keep(@habit, desk.plays)
 
   <section class="panel" id="listeners">
@@ -30,14 +33,20 @@ pub view Listeners() {
     <tabs.Panel id="listener" class="stack">
       <div class="row">
         <p class="habit">{summary(@habit, @heard)}</p>
+        <button class="small" on.click={@is_editing = true}>
+          <Icon name={icons.clock}/>"Change times"
+        </button>
       </div>
       <DiaryView diary={@heard}/>
     </tabs.Panel>
+    if @is_editing {
+      <HabitDialog listener={@listener} on.close={@is_editing = false}/>
+    }
   </section>
 }
 
 view Person(listener: Listener) {
-  live percent = diary.keep(listener.usual_habit(), desk.plays).percent_repeats()
+  live percent = diary.keep(audience.habit_of(listener), desk.plays).percent_repeats()
 
   <span class="who">
     match listener {

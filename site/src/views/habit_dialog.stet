@@ -1,0 +1,88 @@
+// Changes the days and times at which one listener tunes in.
+import time { TimeOfDay }
+import widgets/dialog
+import ../rules/habits { Day, Habit, Listener, MinuteOfDay, Spell }
+import ../rules/rotation { days_in_week }
+import ../state/audience
+import ../words
+
+const spell_names: List<Text> = ["First", "Then"]
+
+// What's in the form, which may be half filled.
+type Times { from: TimeOfDay? = none, to: TimeOfDay? = none }
+type Entries { is_on: List<Bool>, times: List<Times> }
+
+fn entries_for(habit: Habit) -> Entries {
+  var times = habit.spells.map(it => Times { from: time_of(it.from), to: time_of(it.to) })
+  while times.size < spell_names.size { times.push(Times {}) }
+  Entries { is_on: List.filled_by(days_in_week, day => habit.has_day(day)), times }
+}
+
+fn Entries.habit(self) -> Habit {
+  every_day: List<Day> = List.filled_by(days_in_week, day => day)
+  Habit {
+    days: every_day.filter(day => @is_on[day]),
+    spells: @times.filter_map(it => Spell {
+      from: minute_of(try it.from),
+      to: minute_of(try it.to),
+    }),
+  }
+}
+
+fn Entries.problem(self) -> Text? {
+  habit = @habit()
+  if habit.days.is_empty() { return "Choose at least one day." }
+  if habit.spells.is_empty() or @times.any(it => (it.from is none) != (it.to is none)) {
+    return "Give both a start and an end."
+  }
+
+  if habit.spells.any(it => it.from == it.to) { return "A start and its end can't be the same." }
+  none
+}
+
+fn time_of(minute: MinuteOfDay) -> TimeOfDay {
+  TimeOfDay { hour: minute / 60, minute: minute % 60, second: 0, ms: 0 }
+}
+
+fn minute_of(moment: TimeOfDay) -> MinuteOfDay { moment.hour * 60 + moment.minute }
+
+pub view HabitDialog(listener: Listener, on.close) {
+  var entries = entries_for(audience.habit_of(listener))
+
+  fn save() {
+    audience.set_habit(listener, @entries.habit())
+    on.close()
+  }
+
+  <dialog.Dialog aria-label="Listening times" on.close={on.close()}>
+    <form on.submit={save()}>
+      <h2>"{listener.label}: listening times"</h2>
+      <div class="row" role="group" aria-label="Days">
+        for day, name in words.days key day {
+          <label><input type="checkbox" checked={edit @entries.is_on[day]}/>{name}</label>
+        }
+      </div>
+      for i, name in spell_names key i {
+        <div class="times">
+          <label>"{name} from" <input type="time" value={edit @entries.times[i].from}/></label>
+          <label>"{name} until" <input type="time" value={edit @entries.times[i].to}/></label>
+        </div>
+      }
+      <small class="muted">
+        "The second pair can be left empty. Either can run past midnight."
+      </small>
+      if @entries.problem() is some(why) { <p class="alert danger" role="alert">{why}</p> }
+      <footer>
+        <button
+          type="button"
+          class="ghost"
+          on.click={@entries = entries_for(listener.usual_habit())}
+        >
+          "Reset"
+        </button>
+        <button type="button" on.click={on.close()}>"Cancel"</button>
+        <button class="primary" disabled={@entries.problem() is not none}>"Save"</button>
+      </footer>
+    </form>
+  </dialog.Dialog>
+}

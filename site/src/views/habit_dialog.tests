@@ -1,0 +1,48 @@
+import test_tabs { css, open_tab }
+
+with test_tabs
+
+test "a commute across midnight is scored everywhere, and kept until it's reset" {
+  tab = open_tab("/")
+  tab.click("Change times")
+  tab.click(css("dialog label", text: "Fri"))
+  tab.type("First from", "23:30")
+  tab.type("First until", "00:30")
+  tab.type("Then from", "")
+  tab.type("Then until", "")
+  tab.click("Save")
+  expect tab.texts(css(".percent")) == ["31%", "55%", "59%", "29%"]
+  expect tab.texts(css(".figure"))[..3] == ["720", "31%", "55%"]
+
+  tab.reload()
+  expect tab.texts(css(".habit"))
+    == ["Listens Mon–Thu, 11:30 pm to 12:30 am. Hears 48 songs, including 15 repeats."]
+  tab.click("Change times")
+  tab.click("Reset")
+  tab.click("Save")
+  expect tab.texts(css(".percent"))[0] == "39%"
+}
+
+test "times that make no sense can't be saved" {
+  tab = open_tab("/")
+  tab.click(css(".who", text: "Weekender"))
+  tab.click("Change times")
+  tab.type("Then from", "15:00")
+  expect tab.is_visible("Give both a start and an end.") and tab.is_disabled("Save")
+  tab.type("Then until", "15:00")
+  expect tab.is_visible("A start and its end can't be the same.") and tab.is_disabled("Save")
+  for day in ["Sat", "Sun"] { tab.click(css("dialog label", text: day)) }
+  expect tab.is_visible("Choose at least one day.")
+  tab.click("Cancel")
+  expect tab.texts(css(".percent"))[3] == "29%"
+}
+
+test "a song in two spells that overlap is heard once" {
+  tab = open_tab("/")
+  tab.click(css(".who", text: "Weekender"))
+  tab.click("Change times")
+  tab.type("Then from", "12:00")
+  tab.type("Then until", "14:00")
+  tab.click("Save")
+  expect tab.count(css(".discs .disc")) == 2 * 4 * 12
+}
