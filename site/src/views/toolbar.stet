@@ -1,6 +1,7 @@
 // What the page is for, and the buttons that act on the whole mix.
 import icons { Icon }
 import ../state/desk
+import ../state/sharing
 import ./save_dialog { SaveDialog }
 
 pub view Toolbar() {
@@ -25,6 +26,9 @@ pub view Toolbar() {
       on.click={desk.step_forward()}
     >
       <Icon name={icons.redo_2}/>
+    </button>
+    <button class="ghost" on.click={sharing.copy_link()}>
+      <Icon name={icons.link}/>"Copy link"
     </button>
     <button class="primary" on.click={@is_saving = true}>
       <Icon name={icons.bookmark_plus}/>"Save mix"
