@@ -14,8 +14,8 @@ body { background: var(--paper) }
 .color-pink { --hue: 350; --tone: #f78ac0 }
 .color-lime { --hue: 130; --tone: #9ed060 }
 [class*="color-"] {
-  --first-shade: light-dark(oklch(0.92 0.06 calc(var(--hue) + 25)), oklch(0.74 0.13 calc(var(--hue) + 25)));
-  --last-shade: light-dark(oklch(0.54 0.17 calc(var(--hue) - 25)), oklch(0.3 0.1 calc(var(--hue) - 25)));
+  --first-shade: light-dark(oklch(0.92 0.06 calc(var(--hue) + 14)), oklch(0.74 0.13 calc(var(--hue) + 14)));
+  --last-shade: light-dark(oklch(0.54 0.17 calc(var(--hue) - 20)), oklch(0.3 0.1 calc(var(--hue) - 20)));
 }
 
 /* The frame: the controls stay in view beside whatever they change. */
@@ -44,7 +44,7 @@ main { display: grid; grid-template-columns: minmax(0, 1fr); align-content: star
 }
 
 /* Each topic has a panel. */
-.panel { display: grid; grid-template-columns: minmax(0, 1fr); gap: 1rem; padding: 1.25rem 1.5rem 1.5rem; border: 1px solid var(--border); border-radius: 1rem; background: var(--card) }
+.panel { --background: var(--card); display: grid; grid-template-columns: minmax(0, 1fr); gap: 1rem; padding: 1.25rem 1.5rem 1.5rem; border: 1px solid var(--border); border-radius: 1rem; background: var(--card) }
 .panel > header { display: flex; flex-wrap: wrap; align-items: center; justify-content: space-between; gap: 0.75rem 1.5rem }
 .panel > header > * { max-width: 100% }
 .panel :is(h2, h3, hgroup) { margin: 0 }

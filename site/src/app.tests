@@ -1,4 +1,6 @@
+import json
 import test_tabs { css, open_tab }
+import ./rules/mix { Category, Color, Mix }
 import ./steps { shares, trade, turnovers }
 
 with test_tabs
@@ -65,4 +67,39 @@ test "the page still works when the browser won't store anything" {
   tab.set_storage_full(true)
   for _ in 0..2 { tab.click("More songs in Hits") }
   expect tab.value("Songs in Hits") == "22"
+}
+
+// Six categories in twenty slots, with long names and lists.
+fn largest_mix() -> Mix {
+  categories = Color.all.map(color => Category {
+    name: "Very long name for the {color.name}",
+    color,
+    slots: if color == :violet { 15 } else { 1 },
+    songs: if color == :violet { 360 } else { 999 },
+    titles: ["Supercalifragilisticexpialidocious (The Extended Live Version in {color.name})"],
+  })
+
+  Mix.from(categories) else panic("the slots don't make an hour")
+}
+
+test "the largest mix fits a phone, a tablet and a laptop" {
+  set_time_limit(120s)
+  tab = open_tab("/")
+  tab.store(:local, "mix", json.encode(largest_mix()))
+  expect tab.count(css(".play.repeat")) == 6 * 24 * 15
+  for width in [360, 768, 1024, 1440] {
+    tab.resize(width, 800)
+    expect not tab.overflows_horizontally(css("html"))
+    expect not tab.overflows_horizontally(css(".console"))
+  }
+}
+
+test "whatever is pressed, the shares fill the record" {
+  set_time_limit(120s)
+  tab = open_tab("/")
+  for _ in 0..10 {
+    tab.run_random_steps(12)
+    expect shares(tab).sum(share => share.to_int() else panic("not a number"))
+      == tab.count(css(".wedge"))
+  }
 }

@@ -30,7 +30,10 @@ pub view CategoryDialog(index: Size?, on.close) {
       <label>
         "Titles"
         <textarea rows="6" value={edit @lines}></textarea>
-        <small>"One to a line, in playing order. Leave this empty for made-up titles."</small>
+        <small>
+          "One to a line, in playing order. Adding or removing lines resizes the list to fit. "
+          "With none, titles are made up."
+        </small>
       </label>
       if @problem is some(why) { <p class="alert danger" role="alert">{why}</p> }
       <footer>

@@ -1,5 +1,5 @@
 section { outline: none }
-.scores :global(tr:has(.current)) { --row-background: var(--selected) }
+.current strong { color: var(--primary-text) }
 .mix { display: grid; gap: 0.25rem; width: 12rem; padding-block: 0.25rem }
 .shares { display: flex; gap: 2px; overflow: hidden; border-radius: 0.3rem }
 .shares span { flex-basis: 0; background: var(--tone); color: #1d1a17; font-size: 0.7rem; font-weight: 700; line-height: 1rem; text-align: center }

@@ -22,7 +22,7 @@ pub view DiaryView(diary: Diary) {
       }
       <ul class="legend">
         <li><span class="disc"></span>"First time this week"</li>
-        <li><span class="disc again">"3"</span>"Third time, in its category's color"</li>
+        <li><span class="disc again">"3"</span>"Heard for the third time"</li>
       </ul>
     </div>
     <MostHeard hearings={diary.most_heard()}/>

@@ -57,7 +57,7 @@ pub view HabitDialog(listener: Listener, on.close) {
   <dialog.Dialog aria-label="Listening times" on.close={on.close()}>
     <form on.submit={save()}>
       <h2>"{listener.label}: listening times"</h2>
-      <div class="row" role="group" aria-label="Days">
+      <div class="weekdays" role="group" aria-label="Days">
         for day, name in words.days key day {
           <label><input type="checkbox" checked={edit @entries.is_on[day]}/>{name}</label>
         }

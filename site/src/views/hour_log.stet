@@ -21,7 +21,7 @@ pub view HourLog() {
   var hour: Size = morning_rush
   live table = data_table.table(rows(@hour), row => "{row.slot}", columns())
 
-  <section class="panel" id="log">
+  <section class="panel">
     <header>
       <hgroup>
         <h2>"{words.hour_name(@hour)}, all week"</h2>

@@ -15,7 +15,7 @@ pub view Listeners() {
   live habit = audience.habit_of(@listener)
   live heard = diary.keep(@habit, desk.plays)
 
-  <section class="panel" id="listeners">
+  <section class="panel">
     <hgroup>
       <h2>"Who keeps hearing the same songs?"</h2>
       <p>"For a listener, a repeat is any song that they've already heard this week."</p>

@@ -13,7 +13,7 @@ h3 { font-size: 0.9rem }
 .current .songs { background: var(--foreground); color: var(--card) }
 
 .offers { display: flex; flex-wrap: wrap; gap: 0.5rem }
-.offer { display: grid; flex: 1 1 9rem; place-content: center start; gap: 0.1rem; padding: 0.6rem 0.75rem; border: 1px solid transparent; border-radius: 0.7rem; background: var(--success-soft); text-align: start }
+.offer { display: grid; flex: 1 0 auto; place-content: center start; gap: 0.1rem; padding: 0.6rem 0.75rem; border: 1px solid transparent; border-radius: 0.7rem; background: var(--success-soft); text-align: start; white-space: nowrap }
 .offer:hover { border-color: var(--success-mark) }
 .offer strong { color: var(--success); font-size: 1rem }
 .offer small { color: var(--muted-foreground) }
