@@ -5,7 +5,7 @@
 .day { display: grid; grid-template-columns: repeat(24, minmax(0, 1fr)); gap: 2px; padding-bottom: 8px }
 .hour { display: flex; height: 1.9rem; background: var(--secondary) }
 
-.play { position: relative; flex: 1; background: color-mix(in oklch, var(--first-shade), var(--last-shade) calc(var(--place) * 100%)); cursor: pointer; transition: background-color 0.35s }
+.play { position: relative; flex: 1; background: color-mix(in oklch, var(--first-shade), var(--last-shade) calc(var(--place) * 100%)); cursor: pointer }
 .play:hover { z-index: 2; outline: 2px solid var(--foreground) }
 .play.followed { z-index: 1; background: var(--foreground); box-shadow: 0 0 0 1px var(--card) }
 .play.repeat::after { content: ""; position: absolute; inset: calc(100% + 2px) 0 auto; height: 3px; background: var(--alarm) }
