@@ -1,5 +1,5 @@
 // How the nearby list sizes would do, and buttons for those that would do better.
-import ../rules/repeats
+import ../rules/repeats { LookBack }
 import ../rules/rotation { Rotation }
 import ../rules/suggestions { Candidate }
 import ../state/desk
@@ -22,15 +22,20 @@ pub view Sizes(rotation: Rotation) {
         for offer in @offers {
           <Offer rotation={rotation} offer={offer} count={@count}/>
         }
-        if @offers.is_empty() { <p class="no-offer">{why_no_offer(@count)}</p> }
+        if @offers.is_empty() { <p class="no-offer">{why_no_offer(rotation, @count)}</p> }
       </div>
     </div>
   </div>
 }
 
-fn why_no_offer(count: Int) -> Text {
+fn why_no_offer(rotation: Rotation, count: Int) -> Text {
   if count == 0 {
     return "This list has no same-hour repeats, so there's nothing to suggest."
+  }
+
+  if suggestions.nearby(rotation, lens.look_back).any(it => it.repeats < count) {
+    other: LookBack = if lens.look_back == :day_before { :whole_week } else { :day_before }
+    return "The sizes that lower this count would put more plays in the same hour as {other.label}."
   }
 
   "No size within {suggestions.reach} songs does better. Try trading a slot, or a much longer list."

@@ -41,3 +41,11 @@ test "a list that's far too short is told that no nearby size helps" {
   expect tab.count(css(".offer")) == 0
   expect tab.has_text(css(".no-offer"), "No size within 5 songs does better.")
 }
+
+test "a size that only moves the repeats to other days isn't offered, and the page says why" {
+  tab = open_tab("/")
+  set_songs(tab, "Hits", "29")
+  expect tab.texts(css(".bars .count"))[4..6] == ["0", "144"] and tab.count(css(".offer")) == 0
+  expect tab.texts(css(".no-offer"))
+    == ["The sizes that lower this count would put more plays in the same hour as any earlier day."]
+}
