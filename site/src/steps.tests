@@ -14,3 +14,8 @@ pub fn set_songs(tab: BrowserTab, category: Str, songs: Str) {
 pub fn shares(tab: BrowserTab) -> List<Text> { tab.texts(css(".strip output")) }
 
 pub fn turnovers(tab: BrowserTab) -> List<Text> { tab.texts(css(".turnover")) }
+
+// An element's one inline style, without the spacing that a browser may add.
+pub fn style_of(tab: BrowserTab, target: Str) -> Text {
+  (tab.attribute(target, "style") else "").replace(" ", "").replace(";", "")
+}

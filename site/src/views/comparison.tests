@@ -23,6 +23,7 @@ test "each mix is scored, and the lowest in each column is marked" {
   expect figures(tab)
     == ["720 39% 55% 59% 29%", "0 41% 33% 75% 33%", "0 33% 0% 56% 8%", "0 3% 0% 26% 8%"]
   expect tab.texts(css(".lowest")).join(" ") == "0 0 0% 8% 0 3% 0% 26% 8%"
+  expect tab.texts(css(".shares span")).join(" ") == "5 3 4 7 3 2 3 6 3 3 1 8"
   tab.click(css(".scores th button", text: "Commuter"))
   expect names(tab) == ["Classics", "New music", "Current mix", "Top 40"]
 }
@@ -78,4 +79,12 @@ test "two tabs can each save a mix" {
   save_as(second, "South")
   first.click("Save")
   expect names(second)[4..] == ["South", "North"]
+}
+
+// Seven slots reach all 23 of Top 40's hits, which leaves 26 of an hour's 49 plays as repeats. Its
+// 21 plays of new songs reach 15 of them, which leaves 6, and its oldies never repeat.
+test "saved mixes are counted with the look back that's chosen" {
+  tab = open_tab("/")
+  tab.type("Flag the same hour as", "any earlier day")
+  expect figures(tab)[1] == "{(26 + 6) * 24} 41% 33% 75% 33%"
 }

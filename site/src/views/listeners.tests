@@ -1,12 +1,13 @@
 // The figures here were worked out apart from this program, by playing the week from queues.
 import test_tabs { css, open_tab }
-import ../steps { set_songs }
+import ../steps { set_songs, style_of }
 
 with test_tabs
 
 test "the commuter hears the stuck hits on every drive" {
   tab = open_tab("/")
   expect tab.texts(css(".percent")) == ["39%", "55%", "59%", "29%"]
+  expect style_of(tab, css("[aria-selected=true] .gauge span")) == "width:39%"
   expect tab.texts(css(".habit")) == [
     "Listens Mon–Fri, 7:30 am to 8:15 am and 5:15 pm to 6:00 pm. Hears 90 songs, including 35 repeats.",
   ]

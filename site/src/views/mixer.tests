@@ -59,3 +59,12 @@ test "a size that no list can have changes nothing" {
   set_songs(tab, "Hits", each("0", "1000", "-3", "2.5", "lots", ""))
   expect turnovers(tab)[0] == "4 h"
 }
+
+test "the record runs clockwise from the top, in the hour's order" {
+  tab = open_tab("/")
+
+  // The first circle is the vinyl, so this is the sixth slot, which starts at 25 past.
+  sixth = css(".wedge.color-teal:nth-of-type(7)")
+  expect tab.attribute(sixth, "transform")?.starts_with("rotate(60.7") == true
+  expect tab.attribute(sixth, "stroke-dasharray") == "28.5 360"
+}

@@ -1,5 +1,5 @@
 import test_tabs { css, open_tab }
-import ../steps { set_songs, trade }
+import ../steps { set_songs, style_of, trade }
 
 with test_tabs
 
@@ -8,6 +8,7 @@ test "the bars give each nearby size's repeats" {
   expect tab.texts(css(".bars .songs")).join(" ") == "15 16 17 18 19 20 21 22 23 24 25"
   expect tab.texts(css(".bars .count")).join(" ") == "720 0 576 0 0 720 0 0 0 720 0"
   expect tab.texts(css(".bars .current .songs")) == ["20"]
+  expect style_of(tab, css(".bars li:nth-child(3) .column")) == "--fill:0.8"
 }
 
 test "taking an offer clears the repeats, and then nothing is offered" {

@@ -1,5 +1,5 @@
 import test_tabs { BrowserTab, css, open_tab }
-import ../steps { set_songs, trade }
+import ../steps { set_songs, style_of, trade }
 
 with test_tabs
 
@@ -79,4 +79,13 @@ test "a category with no slots has an empty week" {
 
   expect headline(tab) == "This list is off the air" and tab.count(css(".play")) == 0
   expect tab.texts(css(".story")) == ["Doesn't play this week."]
+}
+
+test "a bar's shade is its song's place on the list of the chosen tab" {
+  tab = open_tab("/")
+  expect style_of(tab, bar(3, 5, 0)) == "--place:0.25"
+
+  // Tuesday's 1 am begins with turn 75 of the new songs, so turn 80 has the sixth of 25.
+  tab.click(css("[role=tab]", text: "New songs"))
+  expect style_of(tab, bar(1, 2, 2)) == "--place:0.2"
 }
