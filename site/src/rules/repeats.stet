@@ -46,6 +46,9 @@ pub fn marks(rotation: Rotation, look_back: LookBack) -> List<Bool> {
 }
 
 pub fn count(rotation: Rotation, look_back: LookBack) -> Size {
+  claim result
+    == range_list(0, rotation.turns_in_week()).count(turn => is_repeat(rotation, turn, look_back))
+
   marks(rotation, look_back).count(mark => mark)
 }
 
