@@ -2,6 +2,7 @@
 import ./mix { Mix }
 import ./rotation { Share }
 
+// The slots that one category is to be dealt.
 type Due { owner: Size, share: Share }
 
 spec fn owed_to(owner: Size, owed: [Due]) -> Int {
@@ -29,7 +30,6 @@ pub fn running_order(mix: Mix) -> List<Size> {
   owed.sort_by(due => due.share)
   var order = List<Size>()
   for at, due in owed {
-    invariant every owner in order { owner < mix.categories.size }
     invariant order.size == owed[..at].sum(it => it.share)
     invariant every index: Size { order.count_of(index) == owed_to(index, owed[..at]) }
 

@@ -40,17 +40,13 @@ pub fn of_week(mix: Mix) -> List<Play> {
   for hour in 0..hours_in_week {
     invariant plays.size == hour * mix.slots
     invariant every index, taken in turns { taken == turns_taken(plays, index) }
-    invariant every index, taken in turns { taken == hour * mix.categories[index].slots }
 
     for slot, category in order {
-      invariant plays.size == hour * mix.slots + slot
-      invariant every index, taken in turns { taken == turns_taken(plays, index) }
       invariant every index, taken in turns {
         taken == hour * mix.categories[index].slots + order[..slot].count_of(index)
       }
 
       turn = turns[category]
-      prove order[..slot].count_of(category) < order.count_of(category)
       song = mix.categories[category].rotation().song_at(turn)
       plays.push(Play { hour, minute: clock.start_minute(slot, mix), category, turn, song })
       turns[category] += 1
@@ -69,10 +65,10 @@ pub proof fn no_song_returns_early(mix: Mix, plays: [Play], first: Size, again: 
     plays[at].category == plays[first].category and plays[at].song == other
   }
 
+  // The other song has a turn between the two, and the log has a play for every such turn.
   category = plays[first].category
   prove turns_taken(plays[..first + 1], category) == plays[first].turn + 1
   no_turn_is_skipped(plays, category, first + 1, again)
-  prove plays[first].turn < plays[again].turn
   rotation.others_play_first(
     mix.categories[category].rotation(),
     plays[first].turn,

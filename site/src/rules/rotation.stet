@@ -43,7 +43,5 @@ pub proof fn others_play_first(rotation: Rotation, first: Size, again: Size, oth
   // It comes either later in this lap of the list, or else earlier in the next.
   laps = first / rotation.songs + if other > rotation.song_at(first) { 0 } else { 1 }
   its_turn = laps * rotation.songs + other
-  prove again / rotation.songs > first / rotation.songs
-  prove first < its_turn < again
-  prove rotation.song_at(its_turn) == other
+  prove first < its_turn < again and rotation.song_at(its_turn) == other
 }
