@@ -11,6 +11,7 @@ test "the morning rush opens with the same hit every day" {
   tab = open_tab("/")
   expect row(tab, 1)[0] == "8:00 am" and row(tab, 1)[1..] == List.filled(7, "Paper Satellites")
   expect row(tab, 12)[0] == "8:55 am"
+  expect tab.attribute(css(".hour-log tr:nth-child(12) .dot"), "aria-label") == "New songs"
   expect tab.count(css(".hour-log mark")) == 5 * 6
 }
 
@@ -40,4 +41,16 @@ test "the download has every play of the week" {
   expect lines[3] == "Mon,00:10,Hits,Lonely Moon,no"
   expect lines[1 + 32 * 12] == "Tue,08:00,Hits,Paper Satellites,yes"
   expect lines.count(line => line.ends_with(",yes")) == 720
+}
+
+test "the marks and the download go by the look back that's chosen" {
+  tab = open_tab("/")
+  set_songs(tab, "Oldies", "192")
+  tab.type("Flag the same hour as", "any earlier day")
+
+  // The five hits repeat from Tuesday, and the four oldies from Wednesday.
+  expect tab.count(css(".hour-log mark")) == 5 * 6 + 4 * 5
+  tab.click("Download the week")
+  text = tab.downloads()[0].text()
+  expect text.lines().count(line => line.ends_with(",yes")) == 24 * (5 * 6 + 4 * 5)
 }

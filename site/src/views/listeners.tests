@@ -29,6 +29,10 @@ test "another listener's diary has only their days" {
   tab = open_tab("/")
   tab.click(css(".who", text: "Weekender"))
   expect tab.texts(css(".diary-day small")) == ["Sat", "Sun"]
+
+  // Saturday's 10 am is hour 130, so its second hit is turn 651, the 12th song.
+  third = css(".diary-day:first-child .disc:nth-child(3)")
+  expect tab.attribute(third, "data-tip") == "Quiet Roses · 10:10 am"
   expect tab.count(css(".discs .disc")) == 72 and tab.count(css(".discs .again")) == 21
 }
 

@@ -43,6 +43,7 @@ test "a list that repeats every other day shows on the longer look back" {
   tab.type("Flag the same hour as", "any earlier day")
   expect headline(tab) == "480 of 672 plays are in the same hour as any earlier day"
   expect tab.count(css(".play.repeat")) == 480
+  expect tab.texts(css("[role=tab] .badge"))[1] == "480 same-hour repeats"
 }
 
 test "the verdict counts the stuck songs when only some are" {
@@ -88,4 +89,13 @@ test "a bar's shade is its song's place on the list of the chosen tab" {
   // Tuesday's 1 am begins with turn 75 of the new songs, so turn 80 has the sixth of 25.
   tab.click(css("[role=tab]", text: "New songs"))
   expect style_of(tab, bar(1, 2, 2)) == "--place:0.2"
+}
+
+test "the story tells a song that roams from one that keeps many hours" {
+  tab = open_tab("/")
+  set_songs(tab, "Hits", "25")
+  expect tab.texts(css(".story")) == ["Plays 34 times, in 24 of the day's 24 hours."]
+  set_songs(tab, "Hits", "10")
+  expect tab.texts(css(".story"))
+    == ["Plays 84 times, in 12 of the day's 24 hours. It's in 12 of them every day."]
 }
