@@ -1,5 +1,6 @@
 // The controls for the mix: the hour, and a strip for each category.
 import icons { Icon }
+import widgets/toasts
 import ../rules/mix { Category }
 import ../rules/rotation { ListSize }
 import ../state/desk
@@ -72,9 +73,12 @@ view Strip(category: Category) {
   </li>
 }
 
-view SizeStepper(name: Str, songs: ListSize, on.resize: ListSize) {
-  fn step(amount: Int) {
-    if ListSize.of(songs + amount) is some(size) { on.resize(size) }
+view SizeStepper(name: Str, songs: Int, on.resize: ListSize) {
+  fn resize(wanted: Int) {
+    match ListSize.of(wanted) {
+      some(size) => on.resize(size)
+      none => toasts.show("A list has from 1 to {rotation.max_songs} songs.", kind: :warning)
+    }
   }
 
   <div class="stepper">
@@ -82,7 +86,7 @@ view SizeStepper(name: Str, songs: ListSize, on.resize: ListSize) {
       class="icon ghost small"
       aria-label="Fewer songs in {name}"
       disabled={songs == 1}
-      on.click={step(-1)}
+      on.click={resize(songs - 1)}
     >
       <Icon name={icons.minus}/>
     </button>
@@ -90,13 +94,13 @@ view SizeStepper(name: Str, songs: ListSize, on.resize: ListSize) {
       inputmode="numeric"
       aria-label="Songs in {name}"
       value={songs}
-      on.change={on.resize(value)}
+      on.change={resize(value)}
     />
     <button
       class="icon ghost small"
       aria-label="More songs in {name}"
       disabled={songs == rotation.max_songs}
-      on.click={step(1)}
+      on.click={resize(songs + 1)}
     >
       <Icon name={icons.plus}/>
     </button>

@@ -68,3 +68,9 @@ test "the record runs clockwise from the top, in the hour's order" {
   expect tab.attribute(sixth, "transform")?.starts_with("rotate(60.7") == true
   expect tab.attribute(sixth, "stroke-dasharray") == "28.5 360"
 }
+
+test "a size that's out of range is told the limits, and put back" {
+  tab = open_tab("/")
+  set_songs(tab, "Hits", "1000")
+  expect tab.is_visible("A list has from 1 to 999 songs.") and tab.value("Songs in Hits") == "20"
+}
