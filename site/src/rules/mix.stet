@@ -61,9 +61,9 @@ pub fn Mix.trade(edit self, trade: Trade) {
   claim if not (old self).allows(trade) { identical(self, old self) }
   claim if (old self).allows(trade) {
     every index, before in old @categories {
-      @categories[index].slots
-          == before.slots + Int(trade.taker == index) - Int(trade.giver == index)
-        and @categories[index].songs == before.songs
+      after = @categories[index]
+      after.slots == before.slots + Int(trade.taker == index) - Int(trade.giver == index)
+        and after == Category { ..before, slots: after.slots }
     }
   }
 
@@ -74,14 +74,36 @@ pub fn Mix.trade(edit self, trade: Trade) {
 
 // Every trade that could be made now. Those that change the size of the hour come last.
 pub fn Mix.trades(self) -> List<Trade> {
+  claim every trade: Trade { result.has(trade) == @allows(trade) }
+
   var parties: List<Size?> = List.filled_by(@categories.size, index => some(index))
   parties.push(none)
-  parties.flat_map(giver => parties.map(taker => Trade { giver, taker })).filter(it => @allows(it))
+  pairs = parties.flat_map(giver => parties.map(taker => Trade { giver, taker }))
+  prove every party: Size? {
+    if party is none or (party else 0) < @categories.size { parties.has(party) }
+  } by {
+    prove parties[party else @categories.size] == party
+  }
+
+  prove every giver in parties {
+    every taker in parties { pairs.has(Trade { giver, taker }) }
+  }
+
+  prove every trade: Trade {
+    if @allows(trade) { parties.has(trade.giver) and parties.has(trade.taker) }
+  }
+
+  prove every trade: Trade {
+    if @allows(trade) { pairs.has(trade) }
+  }
+
+  pairs.filter(it => @allows(it))
 }
 
 pub fn Mix.resize_list(edit self, index: Size, songs: ListSize) {
   require index < @categories.size
-  claim @categories[index].rotation() == Rotation { slots: old @categories[index].slots, songs }
+  spec before = old @categories
+  claim @categories == before.with_item_at(index, Category { ..before[index], songs })
 
   @categories[index].songs = songs
 }
@@ -89,6 +111,11 @@ pub fn Mix.resize_list(edit self, index: Size, songs: ListSize) {
 // A different number of titles resizes the list to hold them.
 pub fn Mix.relabel(edit self, index: Size, name: Str, titles: [Text]) {
   require index < @categories.size
+  spec before = old @categories[index]
+  spec is_resized = titles.size != before.titles.size and 1 <= titles.size <= 999
+  spec songs = if is_resized { titles.size } else { before.songs }
+  claim @categories
+    == (old @categories).with_item_at(index, Category { ..before, name, titles, songs })
 
   if titles.size != @categories[index].titles.size and ListSize.of(titles.size) is some(songs) {
     @resize_list(index, songs)
@@ -101,11 +128,24 @@ pub fn Mix.unused_color(self) -> Color? {
   Color.all.first_where(color => @categories.count(category => category.color == color) == 0)
 }
 
+proof fn colors_add_up(categories: [Category]) {
+  claim categories.size
+    == Color.all.sum(color => categories.count(category => category.color == color))
+}
+
 const new_list_size = 31
 
 // A new category has no slots until one is traded to it. Returns its index, or none if the mix has
 // no room for another.
 pub fn Mix.add_category(edit self, name: Str) -> Size? {
+  claim (result is none) == (old @categories.size == 6)
+  claim if result is none { identical(self, old self) }
+  claim if result is some(index) {
+    added = Category { name, color: @categories[index].color, slots: 0, songs: new_list_size }
+    index == old @categories.size and @categories == old @categories + [added]
+  }
+
+  proof colors_add_up(@categories)
   color = try @unused_color()
   @categories.push(Category { name, color, slots: 0, songs: new_list_size })
   @categories.size - 1
@@ -114,7 +154,10 @@ pub fn Mix.add_category(edit self, name: Str) -> Size? {
 // The heir takes over the slots of the category that goes.
 pub fn Mix.remove_category(edit self, index: Size, heir: Size) {
   require index < @categories.size and heir < @categories.size and index != heir
+  spec before = old @categories
+  spec slots = before[heir].slots + before[index].slots
   claim @slots == old @slots
+  claim @categories == before.with_item_at(heir, Category { ..before[heir], slots }).without(index)
 
   @categories[heir].slots += @categories[index].slots
   _ = @categories.remove(index)
