@@ -7,3 +7,24 @@ test "a mix reads back from its link, unless it lists a song twice" {
   shared.relabel(1, "New", ["#9 Dream"])
   expect parse(write(shared)) is none
 }
+
+// The link to a mix that was written by hand, with these members for its second category.
+fn forged(members: Str, slots: Int = 3) -> Text {
+  first = `{"color":"blue","slots":2,"songs":9,"name":"Café","titles":["So What"]}`
+  second = `{"color":"pink","slots":1,"songs":9,` + members + `}`
+  text = `{"slots":` + "{slots}" + `,"categories":[` + "{first},{second}" + `]}`
+  "mix={codec.base64_url(text)}"
+}
+
+test "a link is refused if a category has no name, or another's" {
+  expect parse(forged(`"name":"Cafe"`))?.categories.size == 2
+  name = each("", " ", "\u{a0}", "Café", " CAFÉ ", "Cafe\u{301}")
+  expect parse(forged(`"name":` + json.encode(name))) is none
+}
+
+test "a link is refused if it has a title twice, or doesn't fill its hour" {
+  expect parse(forged(`"name":"Soul","titles":["A","B"]`)) is not none
+  expect parse(forged(`"name":"Soul","titles":["A","a","B"]`)) is none
+  expect parse(forged(`"name":"Soul","titles":["A","so what"]`)) is none
+  expect parse(forged(`"name":"Soul"`, slots: 4)) is none
+}

@@ -2,7 +2,6 @@
 // than by number.
 import unicode
 import ./mix { Category, Color }
-import ./rotation { max_songs }
 
 const first_words = words_of("""
   Paper Neon Midnight Golden Electric Velvet Lonely Summer Silver Wild Broken Little Northern
@@ -41,26 +40,6 @@ fn made_up(color: Color, song: Size) -> Text {
 // Reads a title from each line that isn't blank.
 pub fn parse(text: Str) -> List<Text> {
   text.lines().map(line => "{unicode.trim(line)}").filter(title => not title.is_empty())
-}
-
-// Says why these can't be one category's titles. A song that was listed twice would return early,
-// and one that was in two categories would be counted as two songs.
-pub fn problem(titles: [Text], other_categories: [Category]) -> Text? {
-  if titles.size > max_songs {
-    return "A list holds up to {max_songs} songs, and this has {titles.size}."
-  }
-
-  var homes = Map<Text, Text>()
-  for category in other_categories {
-    for title in category.titles { homes[unicode.name_key(title)] = category.name }
-  }
-
-  for title in titles {
-    if homes.get(unicode.name_key(title)) is some(home) { return "“{title}” is already in {home}." }
-    homes[unicode.name_key(title)] = "this list"
-  }
-
-  none
 }
 
 test "no two songs in a mix are given the same title" {

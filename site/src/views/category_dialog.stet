@@ -1,7 +1,9 @@
 // Edits a category's name and titles, or removes it. With no index, it adds a category.
 import unicode
 import widgets/dialog
+import ../rules/labels { Problem }
 import ../rules/mix { Category }
+import ../rules/rotation { max_songs }
 import ../rules/titles
 import ../state/desk
 
@@ -10,7 +12,7 @@ pub view CategoryDialog(index: Size?, on.close) {
   var lines = category_at(index).map(it => it.titles.join("\n")) else ""
   live listed = titles.parse(@lines)
   live others = desk.current.categories.filter(it => it.color != category_at(index)?.color)
-  live problem = problem_with(@name, @listed, @others)
+  live problem = labels.problem(@name, @listed, @others)
 
   fn save() {
     match index {
@@ -35,12 +37,12 @@ pub view CategoryDialog(index: Size?, on.close) {
           "With none, titles are made up."
         </small>
       </label>
-      if @problem is some(why) { <p class="alert danger" role="alert">{why}</p> }
+      if @problem is some(problem) and warning(problem) is some(why) {
+        <p class="alert danger" role="alert">{why}</p>
+      }
       <footer>
         <button type="button" on.click={on.close()}>"Cancel"</button>
-        <button class="primary" disabled={unicode.trim(@name).is_empty() or @problem is not none}>
-          "Save"
-        </button>
+        <button class="primary" disabled={@problem is not none}>"Save"</button>
       </footer>
     </form>
     if index is some(at) and not @others.is_empty() { <Removal index={at}/> }
@@ -49,12 +51,15 @@ pub view CategoryDialog(index: Size?, on.close) {
 
 fn category_at(index: Size?) -> Category? { desk.current.categories.get(try index) }
 
-fn problem_with(name: Str, listed: [Text], others: [Category]) -> Text? {
-  if others.any(it => unicode.name_key(it.name) == unicode.name_key(name)) {
-    return "Another category has that name."
+// A new form has no name yet, which isn't worth a warning.
+fn warning(problem: Problem) -> Text? {
+  match problem {
+    :no_name => none
+    :name_taken => "Another category has that name."
+    :too_many_titles(count) => "A list holds up to {max_songs} songs, and this has {count}."
+    :listed_twice(title) => "“{title}” is already in this list."
+    :title_taken(title, home) => "“{title}” is already in {home}."
   }
-
-  titles.problem(listed, others)
 }
 
 view Removal(index: Size) {

@@ -1,0 +1,72 @@
+// A category's labels are its name and the titles that were typed for it. A scheduler knows
+// categories and songs only by these, so no two in a mix may read the same.
+import unicode { name_key }
+import ./mix { Category }
+import ./rotation { max_songs }
+
+// Whether a category could have these labels beside the others. Two texts read the same if they
+// differ only in case, in the spaces at their ends, or in how an accent was typed.
+pub spec fn fit(name: Str, titles: [Text], others: [Category]) -> Bool {
+  are_sound(name, titles) and every other in others { are_apart(name, titles, other) }
+}
+
+pub spec fn all_fit(categories: [Category]) -> Bool {
+  every index, it in categories {
+    are_sound(it.name, it.titles)
+      and every at, other in categories { at == index or are_apart(it.name, it.titles, other) }
+  }
+}
+
+spec fn are_sound(name: Str, titles: [Text]) -> Bool {
+  not unicode.trim(name).is_empty() and titles.size <= 999 and every at, title in titles {
+    every earlier in 0..at { name_key(titles[earlier]) != name_key(title) }
+  }
+}
+
+spec fn are_apart(name: Str, titles: [Text], other: Category) -> Bool {
+  name_key(name) != name_key(other.name) and every title in titles {
+    every theirs in other.titles { name_key(title) != name_key(theirs) }
+  }
+}
+
+pub type Problem =
+  | no_name
+  | name_taken
+  | too_many_titles(count: Size)
+  | listed_twice(title: Text)
+  | title_taken(title: Text, home: Text)
+
+// Says why a category can't have these labels. A song that was listed twice would return early, and
+// one that was in two categories would be counted as two songs.
+pub fn problem(name: Str, titles: [Text], others: [Category]) -> Problem? {
+  claim (result is none) == fit(name, titles, others)
+
+  if others.any(other => name_key(other.name) == name_key(name)) { return :name_taken }
+  if titles.size > max_songs { return :too_many_titles(titles.size) }
+
+  homes = homes_of(others)
+  var listed = Set<Text>()
+  for title in titles {
+    key = name_key(title)
+    if homes.get(key) is some(home) { return :title_taken(title, home) }
+    if not listed.add(key) { return :listed_twice(title) }
+  }
+
+  if unicode.trim(name).is_empty() { :no_name } else { none }
+}
+
+// For the key of each typed title, the name of its category.
+fn homes_of(categories: [Category]) -> Map<Text, Text> {
+  claim every key: Text {
+    result.has(key) == any category in categories {
+      any title in category.titles { name_key(title) == key }
+    }
+  }
+
+  var homes = Map<Text, Text>()
+  for category in categories {
+    for title in category.titles { homes[name_key(title)] = category.name }
+  }
+
+  homes
+}
