@@ -1,6 +1,7 @@
 import json
 import test_tabs { css, open_tab }
 import ./rules/mix { Category, Color, Mix }
+import ./rules/samples
 import ./steps { shares, trade, turnovers }
 
 with test_tabs
@@ -60,6 +61,26 @@ test "a stored mix is used only if it fills its hour" {
   tab.store(:local, "mix", filled.replace("9}", "8}"))
   tab.reload()
   expect shares(tab) == ["5", "3", "4"]
+}
+
+test "a stored mix that lists a song twice doesn't play it twice running" {
+  tab = open_tab("/")
+  jazz = `{"name":"Jazz","color":"blue","songs":3,"slots":3,"titles":["A","A","B"]}`
+  tab.store(:local, "mix", `{"slots":3,"categories":[` + jazz + `]}`)
+  tab.reload()
+  expect tab.texts(css(".hour-log tbody td:nth-child(2)")) == ["A", "B", "Jazz #3"]
+}
+
+test "a mix that was saved with a link's bad names is mended, and the other saved mixes stay" {
+  tab = open_tab("/")
+  good = json.encode(samples.first_mix())
+  bad = good.replace("New songs", "hits").replace("Oldies", "")
+  mixes = `{"name":"Good","mix":` + good + `},{"name":"Bad","mix":` + bad + `}`
+  tab.store(:local, "saved mixes", `{"mixes":[` + mixes + `]}`)
+  tab.reload()
+  expect tab.texts(css(".scores .mix strong")) == ["Current mix", "Good", "Bad"]
+  tab.click("Open Bad")
+  expect tab.texts(css(".strip .name")) == ["Hits", "hits (2)", "Unnamed"]
 }
 
 test "the page still works when the browser won't store anything" {

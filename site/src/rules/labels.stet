@@ -70,3 +70,40 @@ fn homes_of(categories: [Category]) -> Map<Text, Text> {
 
   homes
 }
+
+pub fn have_problem(categories: [Category]) -> Bool {
+  claim result == not all_fit(categories)
+
+  for at, it in categories {
+    invariant all_fit(categories[..at])
+
+    if problem(it.name, it.titles, categories[..at]) is not none { return true }
+  }
+
+  false
+}
+
+// Gives a name to a category that has none, numbers a name that's taken, and drops any title that
+// has come before.
+pub fn mended(take categories: List<Category>) -> List<Category> {
+  var names = Set<Text>(), titles = Set<Text>()
+  for edit it in categories {
+    it.name = unique(if unicode.trim(it.name).is_empty() { "Unnamed" } else { it.name }, edit names)
+    it.titles.truncate(max_songs)
+    it.titles.retain(title => titles.add(name_key(title)))
+  }
+
+  categories
+}
+
+// Returns a label whose key wasn't taken, and takes it. That's the one that's wanted if it's free,
+// and otherwise has a number, as in "Hits (2)".
+pub fn unique(wanted: Str, edit taken: Set<Text>) -> Text {
+  var label: Text = wanted, number = 1
+  while not taken.add(name_key(label)) {
+    number += 1
+    label = "{wanted} ({number})"
+  }
+
+  label
+}

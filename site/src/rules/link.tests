@@ -1,11 +1,9 @@
 import ./samples
 
-test "a mix reads back from its link, unless it lists a song twice" {
+test "a mix reads back from its link" {
   var shared = samples.first_mix()
   shared.relabel(0, "Éxitos", ["¿Y ahora?", "#9 Dream"])
   expect parse(write(shared)) == shared
-  shared.relabel(1, "New", ["#9 Dream"])
-  expect parse(write(shared)) is none
 }
 
 // The link to a mix that was written by hand, with these members for its second category.

@@ -1,6 +1,7 @@
 // A mix divides the hour's song slots among categories. A category is known by its index in the
 // mix.
 import json { Json }
+import ./labels
 import ./rotation { ListSize, Rotation, Share, max_slots }
 
 // Each category of a mix has a color of its own, which limits how many there can be.
@@ -19,24 +20,52 @@ pub fn Category.rotation(self) -> Rotation { Rotation { slots: @slots, songs: @s
 
 pub type HourSize = Int where 1 <= it <= max_slots
 
-// Other files can't write these fields, so only the functions here have to keep the hour filled.
+// Other files can't write these fields, so only the functions here have to keep the hour filled,
+// and the names and titles apart.
 pub type Mix { pub readonly slots: HourSize, pub readonly categories: List<Category> }
   claim @categories.sum(category => category.slots) == @slots
   claim have_own_colors(@categories)
-
-pub Mix is Json
+  claim labels.all_fit(@categories)
 
 fn have_own_colors(categories: [Category]) -> Bool {
   Color.all.all(color => categories.count(category => category.color == color) <= 1)
 }
 
 // Returns none unless the categories' slots make an hour of a size that's allowed, and their colors
-// differ.
+// and labels differ.
 pub fn Mix.from(take categories: List<Category>) -> Mix? {
-  if not have_own_colors(categories) { return none }
+  claim (result is not none)
+    == (have_own_colors(categories)
+      and labels.all_fit(categories)
+      and 1 <= categories.sum(category => category.slots) <= 20)
+  claim if result is some(mix) { mix.categories == categories }
+
+  if not have_own_colors(categories) or labels.have_problem(categories) { return none }
   slots = try HourSize.of(categories.sum(category => category.slots))
   Mix { slots, categories }
 }
+
+// A mix as it's stored or sent, which may not keep the rules.
+pub data Written { slots: HourSize, categories: List<Category> }
+pub Written is Json
+
+pub fn Written.checked(self) -> Mix? {
+  mix = try Mix.from(@categories)
+  if mix.slots == @slots { mix } else { none }
+}
+
+pub Mix is StandIn {
+  fn stand_in(self) -> Written { Written { slots: @slots, categories: @categories } }
+
+  // The page once stored whatever names a link had. Those are mended and not refused, since one mix
+  // that couldn't be read would take all the saved ones with it.
+  fn from_stand_in(take written: Written) -> Mix? {
+    written.checked()
+      else Written { ..written, categories: labels.mended(written.categories) }.checked()
+  }
+}
+
+pub Mix is Json
 
 // One slot changes hands. With no giver the hour grows by a song, and with no taker it shrinks.
 pub data Trade { giver: Size?, taker: Size? }
@@ -109,19 +138,29 @@ pub fn Mix.resize_list(edit self, index: Size, songs: ListSize) {
 }
 
 // A different number of titles resizes the list to hold them.
+spec fn size_with(titles: [Text], had: Size, songs: ListSize) -> ListSize {
+  if titles.size != had and 1 <= titles.size <= 999 { titles.size } else { songs }
+}
+
+// Does nothing if the labels don't fit beside the other categories'.
 pub fn Mix.relabel(edit self, index: Size, name: Str, titles: [Text]) {
   require index < @categories.size
-  spec before = old @categories[index]
-  spec is_resized = titles.size != before.titles.size and 1 <= titles.size <= 999
-  spec songs = if is_resized { titles.size } else { before.songs }
-  claim @categories
-    == (old @categories).with_item_at(index, Category { ..before, name, titles, songs })
-
-  if titles.size != @categories[index].titles.size and ListSize.of(titles.size) is some(songs) {
-    @resize_list(index, songs)
+  spec before = old @categories
+  spec songs = size_with(titles, before[index].titles.size, before[index].songs)
+  claim if labels.fit(name, titles, before.without(index)) {
+    @categories == before.with_item_at(index, Category { ..before[index], name, titles, songs })
+  } else {
+    identical(self, old self)
   }
 
-  @categories[index] = Category { ..@categories[index], name, titles }
+  var others = copy @categories
+  var category = others.remove(index)
+  if labels.problem(name, titles, others) is not none { return }
+  if titles.size != category.titles.size and ListSize.of(titles.size) is some(size) {
+    category.songs = size
+  }
+
+  @categories[index] = Category { ..category, name, titles }
 }
 
 pub fn Mix.unused_color(self) -> Color? {
@@ -136,18 +175,23 @@ proof fn colors_add_up(categories: [Category]) {
 const new_list_size = 31
 
 // A new category has no slots until one is traded to it. Returns its index, or none if the mix has
-// no room for another.
-pub fn Mix.add_category(edit self, name: Str) -> Size? {
-  claim (result is none) == (old @categories.size == 6)
-  claim if result is none { identical(self, old self) }
+// no room for another, or its labels don't fit.
+pub fn Mix.add_category(edit self, name: Str, titles: [Text]) -> Size? {
+  spec before = old @categories
+  spec songs = size_with(titles, 0, new_list_size)
+  claim (result is not none) == (before.size < 6 and labels.fit(name, titles, before))
   claim if result is some(index) {
-    added = Category { name, color: @categories[index].color, slots: 0, songs: new_list_size }
-    index == old @categories.size and @categories == old @categories + [added]
+    added = Category { name, color: @categories[index].color, slots: 0, songs, titles }
+    index == before.size and @categories == before + [added]
+  } else {
+    identical(self, old self)
   }
 
   proof colors_add_up(@categories)
   color = try @unused_color()
-  @categories.push(Category { name, color, slots: 0, songs: new_list_size })
+  if labels.problem(name, titles, @categories) is not none { return none }
+  size = ListSize.of(titles.size) else new_list_size
+  @categories.push(Category { name, color, slots: 0, songs: size, titles })
   @categories.size - 1
 }
 

@@ -37,6 +37,53 @@ test "a category that's removed leaves its slots to another, and its color to th
   var mix = samples.first_mix()
   mix.remove_category(0, 2)
   expect shares(mix) == [3, 9]
-  expect mix.add_category("Local") == 2
+  expect mix.add_category("Local", []) == 2
   expect shares(mix) == [3, 9, 0] and mix.categories[2].color == :violet
+}
+
+test "labels that don't fit change nothing" {
+  var mix = samples.first_mix()
+  mix.relabel(0, "HITS", ["#9 Dream"])
+  expect mix.categories[0].name == "HITS" and mix.categories[0].songs == 1
+
+  before = copy mix
+  mix.relabel(1, "New", ["#9 dream"])
+  mix.relabel(1, "New", ["A", "A", "B"])
+  mix.relabel(1, "Hits", [])
+  mix.relabel(1, " ", [])
+  expect mix.add_category("Local", ["#9 Dream"]) is none and mix.add_category("oldies", []) is none
+  expect mix == before
+}
+
+// These are few and alike, so that they often clash.
+table Label | text: Str {
+  empty     | ""
+  blank     | " "
+  plain     | "A"
+  lower     | "a "
+  numbered  | "A (2)"
+  unnamed   | "Unnamed"
+  other     | "B"
+}
+
+type Labels = List<(Label, List<Label>)> where 1 <= it.size <= 6
+
+test "a stored mix is read whatever its labels, and keeps its slots and sizes" (stored: Labels) {
+  categories = List.filled_by(stored.size, index => Category {
+    name: stored[index].0.text,
+    color: Color.all[index],
+    slots: 2,
+    songs: 3 + index,
+    titles: stored[index].1.map(label => "{label.text}"),
+  })
+
+  mix = json.decode<Mix>(json.encode(Written { slots: 2 * stored.size, categories }))
+  expect mix.categories.map(it => it.rotation()) == categories.map(it => it.rotation())
+  expect json.decode<Mix>(json.encode(mix)) == mix
+}
+
+test "a mix is written as the first release wrote it" {
+  jazz = `{"name":"Jazz","color":"blue","slots":3,"songs":4,"titles":["A"]}`
+  stored = `{"slots":3,"categories":[` + jazz + `]}`
+  expect json.encode(json.decode<Mix>(stored)) == stored
 }

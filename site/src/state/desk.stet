@@ -52,7 +52,7 @@ pub fn relabel(index: Size, name: Str, titles: [Text]) {
 }
 
 pub fn add_category(name: Str, titles: [Text]) {
-  change(it => if it.add_category(name) is some(index) { it.relabel(index, name, titles) })
+  change(it => { _ = it.add_category(name, titles) })
   select(@current.categories.size - 1)
 }
 
