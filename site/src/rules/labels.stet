@@ -7,25 +7,33 @@ import ./rotation { max_songs }
 // Whether a category could have these labels beside the others. Two texts read the same if they
 // differ only in case, in the spaces at their ends, or in how an accent was typed.
 pub spec fn fit(name: Str, titles: [Text], others: [Category]) -> Bool {
-  are_sound(name, titles) and every other in others { are_apart(name, titles, other) }
+  are_sound(name, titles) and every other in others { fit_beside(name, titles, other) }
 }
 
 pub spec fn all_fit(categories: [Category]) -> Bool {
   every index, it in categories {
     are_sound(it.name, it.titles)
-      and every at, other in categories { at == index or are_apart(it.name, it.titles, other) }
+      and every at, other in categories { at == index or fit_beside(it.name, it.titles, other) }
   }
 }
 
 spec fn are_sound(name: Str, titles: [Text]) -> Bool {
-  not unicode.trim(name).is_empty() and titles.size <= 999 and every at, title in titles {
+  not unicode.trim(name).is_empty() and titles.size <= 999 and has_no_double(titles)
+}
+
+spec fn fit_beside(name: Str, titles: [Text], other: Category) -> Bool {
+  name_key(name) != name_key(other.name) and are_apart(titles, other.titles)
+}
+
+pub spec fn has_no_double(titles: [Text]) -> Bool {
+  every at, title in titles {
     every earlier in 0..at { name_key(titles[earlier]) != name_key(title) }
   }
 }
 
-spec fn are_apart(name: Str, titles: [Text], other: Category) -> Bool {
-  name_key(name) != name_key(other.name) and every title in titles {
-    every theirs in other.titles { name_key(title) != name_key(theirs) }
+pub spec fn are_apart(titles: [Text], others: [Text]) -> Bool {
+  every title in titles {
+    every other in others { name_key(title) != name_key(other) }
   }
 }
 
@@ -99,6 +107,11 @@ pub fn mended(take categories: List<Category>) -> List<Category> {
 // Returns a label whose key wasn't taken, and takes it. That's the one that's wanted if it's free,
 // and otherwise has a number, as in "Hits (2)".
 pub fn unique(wanted: Str, edit taken: Set<Text>) -> Text {
+  claim not (old taken).has(name_key(result))
+  claim every key: Text {
+    taken.has(key) == ((old taken).has(key) or key == name_key(result))
+  }
+
   var label: Text = wanted, number = 1
   while not taken.add(name_key(label)) {
     number += 1

@@ -10,13 +10,14 @@ import ./titles
 pub fn to_csv(mix: Mix, look_back: LookBack) -> Text {
   var file = csv.Writer.for_people(',')
   file.write_row(["Day", "Time", "Category", "Song", "Same hour as {look_back.label}"])
+  lists = titles.of(mix)
   for play in log.of_week(mix) {
     category = mix.categories[play.category]
     file.write_row([
       words.days[play.hour / hours_in_day],
       "{(play.hour % hours_in_day).zero_pad(2)}:{play.minute.zero_pad(2)}",
       category.name,
-      titles.of(category, play.song),
+      lists[play.category][play.song],
       if repeats.is_repeat(category.rotation(), play.turn, look_back) { "yes" } else { "no" },
     ])
   }

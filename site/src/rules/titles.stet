@@ -1,7 +1,9 @@
 // Songs' titles. A list that has none gets made-up ones, since a repeat is easier to spot by name
 // than by number.
-import unicode
-import ./mix { Category, Color }
+import unicode { name_key }
+import ./labels { are_apart, has_no_double }
+import ./log { Play }
+import ./mix { Category, Color, Mix }
 
 const first_words = words_of("""
   Paper Neon Midnight Golden Electric Velvet Lonely Summer Silver Wild Broken Little Northern
@@ -21,9 +23,112 @@ fn words_of(text: Str) -> List<Text> {
   text.replace("\n", " ").split(' ').list().map(word => "{word}")
 }
 
-pub fn of(category: Category, song: Size) -> Text {
-  if category.titles.is_empty() { return made_up(category.color, song) }
-  category.titles.get(song) else "{category.name} #{song + 1}"
+// Every song has a title, which is the one that was typed for it if there is one.
+spec fn are_for(category: Category, list: [Text]) -> Bool {
+  list.size == category.songs and every song, title in list {
+    song >= category.titles.size or title == category.titles[song]
+  }
+}
+
+// No two songs read the same, whether they're on one list or on two.
+pub spec fn all_differ(lists: [List<Text>]) -> Bool {
+  every index, list in lists {
+    has_no_double(list) and every earlier in 0..index { are_apart(lists[earlier], list) }
+  }
+}
+
+spec fn are_in(keys: Set<Text>, list: [Text]) -> Bool {
+  every title in list { keys.has(name_key(title)) }
+}
+
+// Returns the titles of each category's list, in playing order. Many real songs share a title with
+// a made-up one, so it's the placeholder that gives way.
+pub fn of(mix: Mix) -> List<List<Text>> {
+  claim result.size == mix.categories.size
+  claim every index, list in result { are_for(mix.categories[index], list) }
+  claim all_differ(result)
+
+  var taken = typed_keys(mix.categories), lists = List<List<Text>>()
+  for index, category in mix.categories {
+    invariant lists.size == index and all_differ(lists)
+    invariant every it in mix.categories { are_in(taken, it.titles) }
+    invariant every at, list in lists { are_for(mix.categories[at], list) and are_in(taken, list) }
+    invariant every list in lists {
+      every later in index..mix.categories.size { are_apart(list, mix.categories[later].titles) }
+    }
+
+    next = list_for(category, edit taken)
+    prove every at, it in mix.categories { at == index or are_apart(next, it.titles) }
+    prove every list in lists { are_apart(list, next) }
+    lists.push(next)
+  }
+
+  lists
+}
+
+// The rule as a scheduler reads it in the log. A title that comes again is in the same category,
+// and every other title of that list has played in between.
+pub proof fn no_title_returns_early(
+  mix: Mix,
+  plays: [Play],
+  lists: [List<Text>],
+  first: Size,
+  again: Size,
+) {
+  require plays == log.of_week(mix) and lists == of(mix) and first < again < plays.size
+  require name_key(lists[plays[first].category][plays[first].song])
+    == name_key(lists[plays[again].category][plays[again].song])
+
+  spec list = lists[plays[first].category]
+  claim plays[again].category == plays[first].category
+  claim every song, title in list {
+    song == plays[first].song
+      or any at in first + 1..again { lists[plays[at].category][plays[at].song] == title }
+  } by {
+    if song != plays[first].song { log.no_song_returns_early(mix, plays, first, again, song) }
+  }
+
+  prove plays[again].category == plays[first].category and plays[again].song == plays[first].song
+}
+
+fn typed_keys(categories: [Category]) -> Set<Text> {
+  claim every category in categories { are_in(result, category.titles) }
+
+  var keys = Set<Text>()
+  for category in categories {
+    for title in category.titles { keys.add(name_key(title)) }
+  }
+
+  keys
+}
+
+// `taken` has the keys of the titles that a placeholder can't have.
+fn list_for(category: Category, edit taken: Set<Text>) -> List<Text> {
+  proved require has_no_double(category.titles) and are_in(taken, category.titles)
+  claim are_for(category, result) and has_no_double(result)
+  claim every key: Text {
+    if (old taken).has(key) { taken.has(key) }
+  }
+
+  claim are_in(taken, result)
+  claim every song in category.titles.size..result.size {
+    not (old taken).has(name_key(result[song]))
+  }
+
+  var list = List<Text>()
+  for song in 0..category.songs {
+    list.push(category.titles.get(song) else labels.unique(placeholder(category, song), edit taken))
+  }
+
+  list
+}
+
+fn placeholder(category: Category, song: Size) -> Text {
+  if category.titles.is_empty() {
+    made_up(category.color, song)
+  } else {
+    "{category.name} #{song + 1}"
+  }
 }
 
 // A title goes by the category's color, so it stays put as the mix changes. Once every pair of
@@ -40,14 +145,4 @@ fn made_up(color: Color, song: Size) -> Text {
 // Reads a title from each line that isn't blank.
 pub fn parse(text: Str) -> List<Text> {
   text.lines().map(line => "{unicode.trim(line)}").filter(title => not title.is_empty())
-}
-
-test "no two songs in a mix are given the same title" {
-  var seen = Set<Text>()
-  for color in Color.all {
-    category = Category { name: "Any", color, slots: 1, songs: 999 }
-    for song in 0..category.songs { seen.add(of(category, song)) }
-  }
-
-  expect seen.size == 6 * 999
 }

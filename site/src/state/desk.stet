@@ -1,10 +1,11 @@
 // The mix that's being worked on, and which of its categories is in view.
 import storage
 import extra/undo { History }
-import ../rules/log
+import ../rules/log { Play }
 import ../rules/mix { Mix, Trade }
 import ../rules/rotation { ListSize }
 import ../rules/samples
+import ../rules/titles
 
 var history = History<Mix>.new(max_steps: 200)
 pub live can_undo = @history.can_undo()
@@ -14,10 +15,14 @@ pub live can_redo = @history.can_redo()
 live stored = storage.slot("mix", samples.first_mix(), on.outside_change: @history.clear())
 pub live current = @stored.value
 pub live plays = log.of_week(@current)
+pub live lists = titles.of(@current)
+
+pub fn title_of(play: Play) -> Text { @lists[play.category][play.song] }
 
 var picked: Size = 0
 pub live selected: Size = if @picked < @current.categories.size { @picked } else { 0 }
 pub live category = @current.categories[@selected]
+pub live list = @lists[@selected]
 
 pub fn select(index: Size) { @picked = index }
 

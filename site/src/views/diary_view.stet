@@ -1,7 +1,6 @@
 // A listener's week, with a disc for each song that they hear, beside those that they hear most.
 import ../rules/diary { Diary, Hearing }
 import ../rules/rotation { hours_in_day }
-import ../rules/titles
 import ../state/desk
 import ../words
 
@@ -31,7 +30,7 @@ pub view DiaryView(diary: Diary) {
 
 view Disc(hearing: Hearing) {
   category = desk.current.categories.get(hearing.play.category) else return
-  tip = "{titles.of(category, hearing.play.song)} · {words.time_name(hearing.play.hour, hearing.play.minute)}"
+  tip = "{desk.title_of(hearing.play)} · {words.time_name(hearing.play.hour, hearing.play.minute)}"
 
   <span
     class="disc color-{category.color.name}"
@@ -53,7 +52,7 @@ view MostHeard(hearings: [Hearing]) {
         category = desk.current.categories.get(hearing.play.category) else continue
         <li>
           <span class="dot color-{category.color.name}"></span>
-          <span class="clipped">{titles.of(category, hearing.play.song)}</span>
+          <span class="clipped">{desk.title_of(hearing.play)}</span>
           <strong>"×{hearing.times}"</strong>
         </li>
       }

@@ -1,6 +1,5 @@
 // Picks the song to follow through the chart, and sums up its week.
 import ../rules/airplay { Airplay }
-import ../rules/titles
 import ../state/desk
 import ../state/lens
 import ../words
@@ -13,8 +12,8 @@ pub view Follow() {
 
   <div class="row">
     <select aria-label="Song to follow" value={lens.followed} on.change={lens.follow(value)}>
-      for song in 0..desk.category.songs {
-        <option value={song}>"{song + 1}. {titles.of(desk.category, song)}"</option>
+      for song, title in desk.list key song {
+        <option value={song}>"{song + 1}. {title}"</option>
       }
     </select>
     <p class="story">{story(@songs[lens.followed])}</p>

@@ -7,7 +7,6 @@ import ../rules/clock
 import ../rules/log_file
 import ../rules/repeats
 import ../rules/rotation { hours_in_day }
-import ../rules/titles
 import ../state/desk
 import ../state/lens
 import ../words
@@ -90,7 +89,7 @@ view SlotTime(row: SlotRow) {
 view Song(hour: Size, slot: Size) {
   play = desk.plays.get(hour * desk.current.slots + slot) else return
   category = desk.current.categories[play.category]
-  title = titles.of(category, play.song)
+  title = desk.title_of(play)
 
   if repeats.is_repeat(category.rotation(), play.turn, lens.look_back) {
     <mark>{title}</mark>

@@ -54,3 +54,19 @@ test "the marks and the download go by the look back that's chosen" {
   text = tab.downloads()[0].text()
   expect text.lines().count(line => line.ends_with(",yes")) == 24 * (5 * 6 + 4 * 5)
 }
+
+test "a real title that's also a made-up one plays once in the hour, on the page and in the file" {
+  tab = open_tab("/")
+  tab.click("Edit Oldies")
+  tab.type(css("textarea"), "Paper Satellites\nB\nC\nD")
+  tab.click("Save")
+  expect row(tab, 1)[..2] == ["8:00 am", "Paper Satellites (2)"]
+  expect row(tab, 2)[..2] == ["8:05 am", "Paper Satellites"]
+  expect tab.attribute(css(".day:nth-of-type(2) .hour:first-child .play:first-child"), "data-tip")
+    == "Paper Satellites · Mon 12 am"
+
+  tab.click("Download the week")
+  text = tab.downloads()[0].text()
+  expect text.lines()[97..99]
+    == ["Mon,08:00,Hits,Paper Satellites (2),no", "Mon,08:05,Oldies,Paper Satellites,no"]
+}

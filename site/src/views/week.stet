@@ -36,7 +36,7 @@ pub view Week() {
         <h2>{verdict(desk.category.rotation(), lens.look_back)}</h2>
         <p>{reason(desk.category.rotation())}</p>
       </hgroup>
-      <WeekChart category={desk.category}/>
+      <WeekChart category={desk.category} titles={desk.list}/>
       <Follow/>
       <Sizes rotation={desk.category.rotation()}/>
     </tabs.Panel>

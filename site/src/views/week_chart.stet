@@ -3,11 +3,10 @@
 import ../rules/mix { Category }
 import ../rules/repeats
 import ../rules/rotation { hours_in_day }
-import ../rules/titles
 import ../state/lens
 import ../words
 
-pub view WeekChart(category: Category) {
+pub view WeekChart(category: Category, titles: [Text]) {
   live marks = repeats.marks(category.rotation(), lens.look_back)
 
   <div
@@ -24,7 +23,13 @@ pub view WeekChart(category: Category) {
         for hour in day * hours_in_day..(day + 1) * hours_in_day {
           <div class="hour">
             for turn in hour * category.slots..(hour + 1) * category.slots {
-              <Bar category={category} hour={hour} turn={turn} is_repeat={@marks[turn]}/>
+              <Bar
+                category={category}
+                titles={titles}
+                hour={hour}
+                turn={turn}
+                is_repeat={@marks[turn]}
+              />
             }
           </div>
         }
@@ -39,7 +44,7 @@ pub view WeekChart(category: Category) {
 }
 
 // The keyboard follows a song with the picker that's under the chart.
-view Bar(category: Category, hour: Size, turn: Size, is_repeat: Bool) {
+view Bar(category: Category, titles: [Text], hour: Size, turn: Size, is_repeat: Bool) {
   live song = category.rotation().song_at(turn)
 
   <span
@@ -48,7 +53,7 @@ view Bar(category: Category, hour: Size, turn: Size, is_repeat: Bool) {
     class.followed={@song == lens.followed}
     style.--place={F64(@song) / F64(category.songs)}
     role="presentation"
-    data-tip="{titles.of(category, @song)} · {words.days[hour / hours_in_day]} {words.hour_name(hour)}"
+    data-tip="{titles[@song]} · {words.days[hour / hours_in_day]} {words.hour_name(hour)}"
     on.click={lens.follow(@song)}
   ></span>
 }
