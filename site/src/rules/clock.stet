@@ -55,6 +55,7 @@ fn spread_into(edit order: List<Size>, owner: Size, share: Share) {
 pub fn start_minute(slot: Size, mix: Mix) -> Size {
   require slot < mix.slots
   claim result < 60
+  claim result * mix.slots <= slot * 60 < (result + 1) * mix.slots
 
   slot * 60 / mix.slots
 }

@@ -32,8 +32,16 @@ pub fn of_week(mix: Mix) -> List<Play> {
     play.hour == at / mix.slots and play.category == clock.running_order(mix)[at % mix.slots]
   }
 
+  // The songs are all as long, and follow one another with no break from midnight on Monday.
+  claim every at, play in result {
+    play.minute < 60 and play.hour * 60 + play.minute == at * 60 / mix.slots
+  }
+
   claim is_in_rotation(mix, result)
   claim every play in result { is_in_its_hour(mix, play) }
+  claim every index, category in mix.categories {
+    turns_taken(result, index) == category.rotation().turns_in_week()
+  }
 
   order = clock.running_order(mix)
   var turns: List<Size> = List.filled(mix.categories.size, 0), plays = List<Play>()
@@ -54,6 +62,23 @@ pub fn of_week(mix: Mix) -> List<Play> {
   }
 
   plays
+}
+
+// The categories fill every hour of the log, each with exactly its share.
+pub proof fn every_hour_is_filled(mix: Mix, order: [Size], plays: [Play], index: Size, hour: Size) {
+  require plays == of_week(mix) and order == clock.running_order(mix)
+  require index < mix.categories.size and hour < hours_in_week
+  claim plays.count(play => play.hour == hour and play.category == index)
+    == mix.categories[index].slots
+
+  (from, to) = (hour * mix.slots, (hour + 1) * mix.slots)
+  prove every at, play in plays { (play.hour == hour) == (from <= at < to) }
+  prove plays[from..to].map(play => play.category) == order
+  prove plays == plays[..from] + plays[from..to] + plays[to..]
+  prove plays[..from].count(play => play.hour == hour and play.category == index) == 0
+  prove plays[to..].count(play => play.hour == hour and play.category == index) == 0
+  prove plays[from..to].count(play => play.hour == hour and play.category == index)
+    == order.count_of(index)
 }
 
 // Within a category, no song returns until all the others have played.

@@ -19,3 +19,8 @@ test "a song returns only after all the rest of its list" (slots: FewSlots, song
     played.add(play.song)
   }
 }
+
+test "a song's minute is the one in which it starts, when the slots don't divide the hour" {
+  plays = of_week(three_way((3, 9), (2, 9), (2, 9)))
+  expect plays[plays.size - 7..].map(play => play.minute) == [0, 8, 17, 25, 34, 42, 51]
+}

@@ -16,7 +16,11 @@ pub data Category {
   titles: List<Text> = [],
 }
 
-pub fn Category.rotation(self) -> Rotation { Rotation { slots: @slots, songs: @songs } }
+pub fn Category.rotation(self) -> Rotation {
+  claim result.slots == @slots and result.songs == @songs
+
+  Rotation { slots: @slots, songs: @songs }
+}
 
 pub type HourSize = Int where 1 <= it <= max_slots
 

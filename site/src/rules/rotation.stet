@@ -16,10 +16,14 @@ pub type ListSize = Int where 1 <= it <= max_songs, "A list has from 1 to 999 so
 
 pub data Rotation { slots: Share, songs: ListSize }
 
-pub fn Rotation.turns_in_week(self) -> Size { @slots * hours_in_week }
+pub fn Rotation.turns_in_week(self) -> Size {
+  claim result == @slots * 7 * 24
+
+  @slots * hours_in_week
+}
 
 pub fn Rotation.song_at(self, turn: Size) -> Size {
-  claim result < @songs
+  claim result < @songs and (turn - result) % @songs == 0
 
   turn % @songs
 }
