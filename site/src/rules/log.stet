@@ -1,12 +1,12 @@
 // The log has every song that the station plays in the week, in order.
 import ./clock
 import ./mix { Mix }
-import ./rotation { hours_in_week }
+import ./rotation { Rotation, hours_in_week }
 
 // `hour` counts from the start of the week, and `minute` from the start of that hour.
 pub data Play { hour: Size, minute: Size, category: Size, turn: Size, song: Size }
 
-spec fn turns_taken(plays: [Play], category: Size) -> Int {
+pub spec fn turns_taken(plays: [Play], category: Size) -> Int {
   plays.count(play => play.category == category)
 }
 
@@ -100,6 +100,44 @@ pub proof fn no_song_returns_early(mix: Mix, plays: [Play], first: Size, again: 
     plays[again].turn,
     other,
   )
+}
+
+// Whether the log has this song in this hour of the week.
+pub spec fn has_play(plays: [Play], category: Size, song: Size, hour: Int) -> Bool {
+  any play in plays {
+    play.category == category and play.song == song and play.hour == hour
+  }
+}
+
+// A category's plays in the log are its rotation's turns. So whatever is worked out from a Rotation
+// is true of the log.
+pub spec fn follows(plays: [Play], category: Size, rotation: Rotation) -> Bool {
+  turns_taken(plays, category) == rotation.turns_in_week() and every at, play in plays {
+    if play.category == category {
+      play.turn == turns_taken(plays[..at], category)
+        and play.turn < rotation.turns_in_week()
+        and play.hour == play.turn / rotation.slots
+        and play.song == rotation.song_at(play.turn)
+    }
+  }
+}
+
+pub proof fn follows_each_rotation(mix: Mix, plays: [Play], category: Size) {
+  require plays == of_week(mix) and category < mix.categories.size
+  claim follows(plays, category, mix.categories[category].rotation())
+}
+
+pub proof fn has_play_for_each_turn(
+  plays: [Play],
+  category: Size,
+  rotation: Rotation,
+  song: Size,
+  hour: Size,
+) {
+  require follows(plays, category, rotation)
+  claim has_play(plays, category, song, hour) == rotation.has_turn(song, hour)
+
+  no_turn_is_skipped(plays, category, 0, plays.size)
 }
 
 proof fn no_turn_is_skipped(plays: [Play], category: Size, from: Size, to: Size) {

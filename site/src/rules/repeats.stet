@@ -1,6 +1,9 @@
 // A same-hour repeat is a play whose song had that hour on an earlier day too.
+import ./log { Play }
 import ./mix { Mix }
 import ./rotation { Rotation, hours_in_day, hours_in_week }
+
+part proofs/repeats
 
 // How many days back to look. Nothing came before Monday, so six reaches all of the week.
 pub table LookBack | days: Size | label: Str {
@@ -8,12 +11,20 @@ pub table LookBack | days: Size | label: Str {
   whole_week       | 6          | "any earlier day"
 }
 
+// What a repeat is, as someone would find it by reading the log.
+pub spec fn is_repeat_in(plays: [Play], play: Play, look_back: LookBack) -> Bool {
+  any earlier in plays {
+    gap = play.hour - earlier.hour
+    earlier.category == play.category
+      and earlier.song == play.song
+      and if look_back == :day_before { gap == 24 } else { gap > 0 and gap % 24 == 0 }
+  }
+}
+
 // Whether the song plays in this hour of the week.
 fn plays_in(rotation: Rotation, song: Size, hour: Size) -> Bool {
   require hour < hours_in_week
-  claim result == any turn in 0..rotation.turns_in_week() {
-    turn / rotation.slots == hour and rotation.song_at(turn) == song
-  }
+  claim result == rotation.has_turn(song, hour)
 
   for turn in hour * rotation.slots..(hour + 1) * rotation.slots {
     if rotation.song_at(turn) == song { return true }
@@ -53,5 +64,35 @@ pub fn count(rotation: Rotation, look_back: LookBack) -> Size {
 }
 
 pub fn total(mix: Mix, look_back: LookBack) -> Int {
+  spec plays = log.of_week(mix)
+  claim result == plays.count(play => is_repeat_in(plays, play, look_back))
+
+  proof total_is_the_logs(mix, plays, look_back, mix.categories.size)
   mix.categories.sum(category => count(category.rotation(), look_back))
+}
+
+// A play is marked just if it's a repeat in the log, and a category's count is of those plays.
+pub proof fn count_is_the_logs(mix: Mix, plays: [Play], category: Size, look_back: LookBack) {
+  require plays == log.of_week(mix) and category < mix.categories.size
+
+  spec rotation = mix.categories[category].rotation()
+  claim every play in plays {
+    if play.category == category {
+      is_repeat(rotation, play.turn, look_back) == is_repeat_in(plays, play, look_back)
+    }
+  }
+
+  claim count(rotation, look_back)
+    == plays.count(play => play.category == category and is_repeat_in(plays, play, look_back))
+
+  log.follows_each_rotation(mix, plays, category)
+  prove every at, play in plays {
+    if play.category == category {
+      is_repeat(rotation, play.turn, look_back) == is_repeat_in(plays, play, look_back)
+    }
+  } by {
+    mark_agrees(plays, at, rotation, look_back)
+  }
+
+  counts_agree(plays, category, marks(rotation, look_back), look_back, plays.size)
 }

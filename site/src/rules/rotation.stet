@@ -28,6 +28,11 @@ pub fn Rotation.song_at(self, turn: Size) -> Size {
   turn % @songs
 }
 
+// Whether the song has a turn in this hour of the week.
+pub spec fn Rotation.has_turn(self, song: Size, hour: Int) -> Bool {
+  any turn in 0..@turns_in_week() { turn / @slots == hour and @song_at(turn) == song }
+}
+
 // The average wait for a song to come back, to the nearest minute. It's none for a list that has no
 // slots, and so never plays.
 pub fn Rotation.turnover_minutes(self) -> Int? {

@@ -1,4 +1,5 @@
 // Nearby list sizes, and which of them are worth changing to.
+import ./mix { Category, Mix }
 import ./repeats { LookBack }
 import ./rotation { ListSize, Rotation, max_songs }
 
@@ -31,9 +32,7 @@ pub fn nearby(rotation: Rotation, look_back: LookBack) -> List<Candidate> {
   found
 }
 
-spec fn is_near(rotation: Rotation, songs: ListSize) -> Bool {
-  -reach <= songs - rotation.songs <= reach
-}
+spec fn is_near(rotation: Rotation, songs: ListSize) -> Bool { -5 <= songs - rotation.songs <= 5 }
 
 // A size mustn't mend the count that's showing at the cost of the one that isn't.
 fn is_better(rotation: Rotation, songs: ListSize, look_back: LookBack) -> Bool {
@@ -52,11 +51,36 @@ pub fn offers(rotation: Rotation, look_back: LookBack) -> List<Candidate> {
 
   claim every offer in result { is_near(rotation, offer.songs) }
   claim every songs: ListSize {
-    if is_near(rotation, songs) and is_better(rotation, songs, look_back) { not result.is_empty() }
+    resized = Rotation { ..rotation, songs }
+    lowers = repeats.count(resized, look_back) < repeats.count(rotation, look_back)
+    raises = any way: LookBack { repeats.count(resized, way) > repeats.count(rotation, way) }
+    if is_near(rotation, songs) and lowers and not raises { not result.is_empty() }
   }
 
   var better = nearby(rotation, look_back).filter(it => is_better(rotation, it.songs, look_back))
   better.sort_by(it => (it.repeats, (it.songs - rotation.songs).abs()))
   better.truncate(max_offers)
   better
+}
+
+// Taking an offer lowers the whole week's total by just what it promised. `after` is what
+// `Mix.resize_list` claims to leave.
+pub proof fn offer_lowers_the_total(
+  before: Mix,
+  after: Mix,
+  index: Size,
+  offer: Candidate,
+  look_back: LookBack,
+) {
+  require index < before.categories.size
+
+  spec category = before.categories[index]
+
+  require offers(category.rotation(), look_back).has(offer)
+  require after.categories
+    == before.categories.with_item_at(index, Category { ..category, songs: offer.songs })
+
+  spec cleared = repeats.count(category.rotation(), look_back) - offer.repeats
+  claim cleared > 0
+    and repeats.total(after, look_back) == repeats.total(before, look_back) - cleared
 }
