@@ -1,3 +1,5 @@
+import ./samples { three_way }
+
 test "a song that's back every four hours has the same six hours all week" {
   song = by_song(Rotation { slots: 5, songs: 20 }, :day_before)[5]
   expect (song.plays, song.repeats) == (42, 36)
@@ -26,4 +28,25 @@ test "the end of a long list doesn't play this week" {
 test "a song is stuck only if it keeps its hour on all seven days" {
   expect stuck_songs(Rotation { slots: 6, songs: 145 }) == 0
   expect stuck_songs(Rotation { slots: 7, songs: 169 }) == 24
+}
+
+// Few lists have only some songs stuck, so these are picked: they slip by a slot or two a day.
+test "the stuck songs are those that a search of the log finds" {
+  (slots, songs) = each((7, 13), (8, 191), (9, 31), (13, 155), (19, 457), (12, 18))
+  var seen = Set<(Size, Size)>()
+  for play in log.of_week(three_way((1, 24), (slots, songs), (0, 5))) {
+    if play.category == 1 { seen.add((play.song, play.hour)) }
+  }
+
+  rotation = Rotation { slots, songs }
+  every_hour: List<Size> = List.filled_by(24, hour => hour)
+  var stuck = 0
+  for song, airplay in by_song(rotation, :whole_week) {
+    daily =
+      every_hour.filter(hour => [0, 1, 2, 3, 4, 5, 6].all(day => seen.has((song, day * 24 + hour))))
+    expect airplay.daily_hours() == daily
+    stuck += Int(not daily.is_empty())
+  }
+
+  expect stuck > 0 and stuck_songs(rotation) == stuck
 }

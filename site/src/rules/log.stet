@@ -103,7 +103,7 @@ pub proof fn no_song_returns_early(mix: Mix, plays: [Play], first: Size, again: 
 }
 
 // Whether the log has this song in this hour of the week.
-pub spec fn has_play(plays: [Play], category: Size, song: Size, hour: Int) -> Bool {
+pub spec fn has_play(plays: [Play], category: Size, song: Int, hour: Int) -> Bool {
   any play in plays {
     play.category == category and play.song == song and play.hour == hour
   }

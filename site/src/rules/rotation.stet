@@ -29,7 +29,7 @@ pub fn Rotation.song_at(self, turn: Size) -> Size {
 }
 
 // Whether the song has a turn in this hour of the week.
-pub spec fn Rotation.has_turn(self, song: Size, hour: Int) -> Bool {
+pub spec fn Rotation.has_turn(self, song: Int, hour: Int) -> Bool {
   any turn in 0..@turns_in_week() { turn / @slots == hour and @song_at(turn) == song }
 }
 
