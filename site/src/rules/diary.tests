@@ -1,4 +1,4 @@
-import ./habits { Listener }
+import ./habits { Listener, Spell }
 import ./samples { three_way }
 import ./rotation
 
@@ -28,4 +28,23 @@ test "songs at the same place on two lists are different songs" {
 test "someone who hears nothing has no repeats" {
   expect keep(Habit { days: [], spells: [] }, log.of_week(samples.first_mix())).percent_repeats()
     == 0
+}
+
+// With seven slots, the second song starts at 8:08 and 34 seconds, and the third at 8:17 and 9.
+test "a song is heard by when it starts, to the second" {
+  habit = Habit { days: [0], spells: [Spell { from: 8 * 60 + 8, to: 8 * 60 + 17 }] }
+  diary = keep(habit, log.of_week(three_way((7, 99), (0, 1), (0, 1))))
+  expect diary.hearings.map(it => it.play.song) == [8 * 7 + 1]
+}
+
+test "one repeat in eight songs is 13%" {
+  habit = Habit { days: [0], spells: [Spell { from: 0, to: 8 * 60 }] }
+  expect keep(habit, log.of_week(three_way((1, 7), (0, 1), (0, 1)))).percent_repeats() == 13
+}
+
+// Songs of five minutes divide every one of the spells.
+test "the office is away for lunch, and the school run is twenty minutes each way" {
+  plays = log.of_week(three_way((12, 999), (0, 1), (0, 1)))
+  minutes = Listener.all.map(listener => keep(listener.usual_habit(), plays).hearings.size * 5)
+  expect minutes == [5 * 90, 5 * 40, 5 * 7 * 60, 2 * 3 * 60]
 }

@@ -12,7 +12,20 @@ pub data Spell { from: MinuteOfDay, to: MinuteOfDay }
 // Each of the spells begins on each of the days.
 pub data Habit { days: List<Day>, spells: List<Spell> }
 
+// Whether a spell has begun by this minute of the week, and hasn't yet run its length.
+pub spec fn Habit.covers(self, minute_of_week: Int) -> Bool {
+  any day in @days {
+    any spell in @spells {
+      start = day * 1440 + spell.from
+      start <= minute_of_week < start + (spell.to - spell.from + 1440) % 1440
+    }
+  }
+}
+
 pub fn Habit.is_listening(self, minute_of_week: Int) -> Bool {
+  require minute_of_week >= 0
+  claim result == @covers(minute_of_week)
+
   (day, minute) = (minute_of_week / minutes_in_day, minute_of_week % minutes_in_day)
   @spells.any(spell => if spell.from <= spell.to {
     spell.from <= minute < spell.to and @has_day(day)
