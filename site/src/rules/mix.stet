@@ -54,6 +54,12 @@ pub data Written { slots: HourSize, categories: List<Category> }
 pub Written is Json
 
 pub fn Written.checked(self) -> Mix? {
+  claim (result is not none)
+    == (have_own_colors(@categories)
+      and labels.all_fit(@categories)
+      and @categories.sum(category => category.slots) == @slots)
+  claim if result is some(it) { it.slots == @slots and it.categories == @categories }
+
   mix = try Mix.from(@categories)
   if mix.slots == @slots { mix } else { none }
 }
@@ -64,6 +70,8 @@ pub Mix is StandIn {
   // The page once stored whatever names a link had. Those are mended and not refused, since one mix
   // that couldn't be read would take all the saved ones with it.
   fn from_stand_in(take written: Written) -> Mix? {
+    claim if written.checked() is some(mix) { result == mix }
+
     written.checked()
       else Written { ..written, categories: labels.mended(written.categories) }.checked()
   }
@@ -75,6 +83,13 @@ pub Mix is Json
 pub data Trade { giver: Size?, taker: Size? }
 
 pub fn Mix.allows(self, trade: Trade) -> Bool {
+  spec slots_after = @slots + Int(trade.giver is none) - Int(trade.taker is none)
+  claim result
+    == (trade.giver != trade.taker
+      and 1 <= slots_after <= 20
+      and (every party in [trade.giver, trade.taker] { (party else 0) < @categories.size })
+      and every index, it in @categories { it.slots - Int(trade.giver == index) >= 0 })
+
   can_give = match trade.giver {
     some(giver) => giver < @categories.size and @categories[giver].slots > 0
     none => @slots < max_slots
