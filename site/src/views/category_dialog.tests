@@ -87,3 +87,36 @@ test "removing categories keeps the hour full, and the last one stays" {
   tab.click("Edit New songs")
   expect tab.count(css(".removal")) == 0
 }
+
+test "a new category keeps the titles that it was given, and a name loses its outer spaces" {
+  tab = open_tab("/")
+  tab.click("Add a category")
+  tab.type("Name", " Local ")
+  tab.type(css("textarea"), "Jolene\nRespect")
+  tab.click("Save")
+  tab.click("More songs in Local")
+  options = css("[aria-label='Song to follow'] option")
+  expect tab.texts(options) == ["1. Jolene", "2. Respect", "3. Local #3"]
+
+  tab.click("Edit Local")
+  expect tab.value("Name") == "Local"
+  tab.type("Name", " Soul ")
+  tab.click("Save")
+  tab.click("Edit Soul")
+  expect tab.value("Name") == "Soul"
+}
+
+test "the heir that's chosen gets the slots, and comes into view" {
+  tab = open_tab("/")
+  tab.click("Edit Oldies")
+  tab.click("Remove, and give its slots to New songs")
+  expect shares(tab) == ["5", "7"] and tab.texts(css(".strip.selected .name")) == ["New songs"]
+}
+
+test "a title that another tab has just taken can't be saved" {
+  (first, second) = (open_tab("/"), open_tab("/"))
+  type_titles(first, "Hits", "Jolene")
+  type_titles(second, "Oldies", "Jolene")
+  second.click("Save")
+  expect first.is_visible("“Jolene” is already in Oldies.") and first.is_disabled("Save")
+}

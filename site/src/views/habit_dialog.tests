@@ -17,7 +17,10 @@ test "a commute across midnight is scored everywhere, and kept until it's reset"
   tab.reload()
   expect tab.texts(css(".habit"))
     == ["Listens Mon–Thu, 11:30 pm to 12:30 am. Hears 48 songs, including 15 repeats."]
+  expect tab.texts(css(".diary-day small")) == ["Mon", "Tue", "Wed", "Thu", "Fri"]
+  expect tab.count(css(".diary-day:first-child .disc")) == 6
   tab.click("Change times")
+  expect tab.value("First from") == "23:30" and tab.value("First until") == "00:30"
   tab.click("Reset")
   tab.click("Save")
   expect tab.texts(css(".percent"))[0] == "39%"
@@ -45,4 +48,17 @@ test "a song in two spells that overlap is heard once" {
   tab.type("Then until", "14:00")
   tab.click("Save")
   expect tab.count(css(".discs .disc")) == 2 * 4 * 12
+}
+
+test "changing one listener's times keeps another's" {
+  tab = open_tab("/")
+  for (listener, day) in [("Weekender", "Sun"), ("Commuter", "Fri")] {
+    tab.click(css(".who", text: listener))
+    tab.click("Change times")
+    tab.click(css("dialog label", text: day))
+    tab.click("Save")
+  }
+
+  tab.click(css(".who", text: "Weekender"))
+  expect tab.texts(css(".diary-day small")) == ["Sat"]
 }

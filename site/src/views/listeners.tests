@@ -42,3 +42,14 @@ test "with long enough lists, nobody hears a song twice" {
   expect tab.texts(css(".percent")) == ["0%", "0%", "0%", "0%"]
   expect tab.is_visible("They never hear a song twice.")
 }
+
+test "the diary's titles follow a list that's cut short" {
+  tab = open_tab("/")
+  tab.click("Edit Oldies")
+  tab.type(css("textarea"), "Jolene")
+  tab.click("Save")
+
+  // The commuter hears oldies at 7:30, 7:50, 8:05, 5:15, 5:30 and 5:50.
+  expect tab.texts(css(".most-heard li:first-child > *"))[1..] == ["Jolene", "×30"]
+  expect tab.count(css(".discs .disc")) == 90
+}

@@ -53,6 +53,14 @@ test "the verdict counts the stuck songs when only some are" {
   expect headline(tab) == "24 songs land at the same hour every day"
 }
 
+// This list slips by a slot a day, so 8 of each of Monday's 14 songs an hour are there on Sunday.
+test "the verdict doesn't say that every song is stuck when most are" {
+  tab = open_tab("/")
+  jazz = `{"name":"Jazz","color":"blue","songs":337,"slots":14}`
+  tab.store(:local, "mix", `{"slots":14,"categories":[` + jazz + `]}`)
+  expect headline(tab) == "192 songs land at the same hour every day"
+}
+
 test "a song is followed from its bar or from the picker" {
   tab = open_tab("/")
   tab.click(bar(2, 1, 0))
