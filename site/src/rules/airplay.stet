@@ -125,8 +125,6 @@ pub fn stuck_songs(rotation: Rotation) -> Size {
 
   var stuck: Size = 0
   for song, airplay in by_song(rotation, :day_before) {
-    invariant stuck == range_list(0, song).count(earlier => is_stuck(rotation, earlier))
-
     daily = airplay.daily_hours()
     prove every hour in 0..24 { daily.has(hour) == has_turn_daily(rotation, song, hour) }
     prove daily.is_empty() or (daily.has(daily[0]) and has_turn_daily(rotation, song, daily[0]))
@@ -194,10 +192,6 @@ pub proof fn stuck_songs_are_the_logs(mix: Mix, plays: [Play], category: Size) {
       rotation.has_turn(song, hour) == log.has_play(plays, category, song, hour)
     } by {
       log.has_play_for_each_turn(plays, category, rotation, song, hour)
-    }
-
-    prove every hour in 0..24 {
-      has_turn_daily(rotation, song, hour) == lands_daily(plays, category, song, hour)
     }
   }
 }

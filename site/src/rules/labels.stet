@@ -83,8 +83,6 @@ pub fn have_problem(categories: [Category]) -> Bool {
   claim result == not all_fit(categories)
 
   for at, it in categories {
-    invariant all_fit(categories[..at])
-
     if problem(it.name, it.titles, categories[..at]) is not none { return true }
   }
 

@@ -138,10 +138,6 @@ pub fn Mix.trades(self) -> List<Trade> {
   }
 
   prove every trade: Trade {
-    if @allows(trade) { parties.has(trade.giver) and parties.has(trade.taker) }
-  }
-
-  prove every trade: Trade {
     if @allows(trade) { pairs.has(trade) }
   }
 

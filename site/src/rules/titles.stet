@@ -58,7 +58,8 @@ pub fn of(mix: Mix) -> List<List<Text>> {
     }
 
     next = list_for(category, edit taken)
-    prove every at, it in mix.categories { at == index or are_apart(next, it.titles) }
+
+    // Its typed titles are new by the mix's claim, and its placeholders since they weren't taken.
     prove every list in lists { are_apart(list, next) }
     lists.push(next)
   }
@@ -87,8 +88,6 @@ pub proof fn no_title_returns_early(
   } by {
     if song != plays[first].song { log.no_song_returns_early(mix, plays, first, again, song) }
   }
-
-  prove plays[again].category == plays[first].category and plays[again].song == plays[first].song
 }
 
 fn typed_keys(categories: [Category]) -> Set<Text> {
