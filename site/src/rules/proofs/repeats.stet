@@ -14,14 +14,20 @@ proof fn mark_agrees(plays: [Play], at: Size, rotation: Rotation, look_back: Loo
     log.has_play_for_each_turn(plays, play.category, rotation, play.song, hour)
   }
 
-  prove every earlier in plays {
-    days_ago = (play.hour - earlier.hour) / 24
-    if earlier.category == play.category
-        and earlier.song == play.song
-        and 1 <= days_ago <= look_back.days
-        and earlier.hour == play.hour - days_ago * 24 {
-      is_repeat(rotation, play.turn, look_back)
-    }
+  prove is_repeat(rotation, play.turn, look_back) == was_days_ago(plays, play, look_back)
+  gaps_are_days(plays, play, look_back)
+}
+
+spec fn was_days_ago(plays: [Play], play: Play, look_back: LookBack) -> Bool {
+  any days_ago in 1..=look_back.days {
+    log.has_play(plays, play.category, play.song, play.hour - days_ago * 24)
+  }
+}
+
+proof fn gaps_are_days(plays: [Play], play: Play, look_back: LookBack) {
+  require play.hour < hours_in_week
+  claim was_days_ago(plays, play, look_back) == is_repeat_in(plays, play, look_back) by {
+    cases look_back
   }
 }
 
