@@ -50,3 +50,15 @@ test "a size that only moves the repeats to other days isn't offered, and the pa
   expect tab.texts(css(".no-offer"))
     == ["The sizes that lower this count would put more plays in the same hour as any earlier day."]
 }
+
+// Nine slots are 216 turns a day, which moves a list of 16 on by 8. That's less than an hour's 9.
+test "a size that would put every song at the same hour every day isn't offered" {
+  tab = open_tab("/")
+  jazz = `{"name":"Jazz","color":"blue","songs":15,"slots":9}`
+  tab.store(:local, "mix", `{"slots":9,"categories":[` + jazz + `]}`)
+  expect tab.texts(css(".bars .count"))[5..7] == ["432", "288"]
+  expect tab.texts(css(".offer strong")) == ["Use 19 songs"]
+
+  set_songs(tab, "Jazz", "16")
+  expect tab.texts(css(".verdict h2")) == ["Every song lands at the same hour every day"]
+}
