@@ -1,4 +1,5 @@
 // Nearby list sizes, and which of them are worth changing to.
+import ./airplay { stuck_songs }
 import ./mix { Category, Mix }
 import ./repeats { LookBack }
 import ./rotation { ListSize, Rotation, max_songs }
@@ -47,6 +48,11 @@ pub fn offers(rotation: Rotation, look_back: LookBack) -> List<Candidate> {
     offer.repeats == repeats.count(resized, look_back)
       and offer.repeats < repeats.count(rotation, look_back)
       and every way: LookBack { repeats.count(resized, way) <= repeats.count(rotation, way) }
+  }
+
+  // Taking an offer never leaves more songs at the same hour every day.
+  claim every offer in result {
+    stuck_songs(Rotation { ..rotation, songs: offer.songs }) <= stuck_songs(rotation)
   }
 
   claim every offer in result { is_near(rotation, offer.songs) }
