@@ -35,10 +35,12 @@ pub fn nearby(rotation: Rotation, look_back: LookBack) -> List<Candidate> {
 
 spec fn is_near(rotation: Rotation, songs: ListSize) -> Bool { -5 <= songs - rotation.songs <= 5 }
 
-// A size mustn't mend the count that's showing at the cost of the one that isn't.
+// A size mustn't mend the count that's showing at the cost of the one that isn't, or of the songs
+// that are stuck at one hour all week.
 fn is_better(rotation: Rotation, songs: ListSize, look_back: LookBack) -> Bool {
   repeats_with(rotation, songs, look_back) < repeats.count(rotation, look_back)
     and LookBack.all.all(way => repeats_with(rotation, songs, way) <= repeats.count(rotation, way))
+    and stuck_songs(Rotation { ..rotation, songs }) <= stuck_songs(rotation)
 }
 
 // The sizes to offer. Those with the fewest repeats come first, and then the smallest changes.
@@ -60,7 +62,8 @@ pub fn offers(rotation: Rotation, look_back: LookBack) -> List<Candidate> {
     resized = Rotation { ..rotation, songs }
     lowers = repeats.count(resized, look_back) < repeats.count(rotation, look_back)
     raises = any way: LookBack { repeats.count(resized, way) > repeats.count(rotation, way) }
-    if is_near(rotation, songs) and lowers and not raises { not result.is_empty() }
+    sticks = stuck_songs(resized) > stuck_songs(rotation)
+    if is_near(rotation, songs) and lowers and not raises and not sticks { not result.is_empty() }
   }
 
   var better = nearby(rotation, look_back).filter(it => is_better(rotation, it.songs, look_back))

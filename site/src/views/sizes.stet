@@ -1,4 +1,5 @@
 // How the nearby list sizes would do, and buttons for those that would do better.
+import ../rules/airplay { stuck_songs }
 import ../rules/repeats { LookBack }
 import ../rules/rotation { Rotation }
 import ../rules/suggestions { Candidate }
@@ -33,12 +34,24 @@ fn why_no_offer(rotation: Rotation, count: Int) -> Text {
     return "This list has no same-hour repeats, so there's nothing to suggest."
   }
 
-  if suggestions.nearby(rotation, lens.look_back).any(it => it.repeats < count) {
-    other: LookBack = if lens.look_back == :day_before { :whole_week } else { :day_before }
-    return "The sizes that lower this count would put more plays in the same hour as {other.label}."
+  lower = suggestions.nearby(rotation, lens.look_back)
+    .filter(it => it.repeats < count)
+    .map(it => Rotation { ..rotation, songs: it.songs })
+  if lower.is_empty() {
+    return "No size within {suggestions.reach} songs does better. Try trading a slot, or a much longer list."
   }
 
-  "No size within {suggestions.reach} songs does better. Try trading a slot, or a much longer list."
+  other: LookBack = if lens.look_back == :day_before { :whole_week } else { :day_before }
+  var costs = List<Text>()
+  if lower.any(it => repeats.count(it, other) > repeats.count(rotation, other)) {
+    costs.push("put more plays in the same hour as {other.label}")
+  }
+
+  if lower.any(it => stuck_songs(it) > stuck_songs(rotation)) {
+    costs.push("leave more songs at the same hour every day")
+  }
+
+  "The sizes that lower this count would {costs.join(", or ")}."
 }
 
 view NearbyBars(rotation: Rotation) {

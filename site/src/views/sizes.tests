@@ -62,3 +62,11 @@ test "a size that would put every song at the same hour every day isn't offered"
   set_songs(tab, "Jazz", "16")
   expect tab.texts(css(".verdict h2")) == ["Every song lands at the same hour every day"]
 }
+
+test "the page says why, when the only size with a lower count would make the list stuck" {
+  tab = open_tab("/")
+  jazz = `{"name":"Jazz","color":"blue","songs":30,"slots":18}`
+  tab.store(:local, "mix", `{"slots":18,"categories":[` + jazz + `]}`)
+  expect tab.texts(css(".no-offer"))
+    == ["The sizes that lower this count would leave more songs at the same hour every day."]
+}
