@@ -120,3 +120,10 @@ test "a title that another tab has just taken can't be saved" {
   second.click("Save")
   expect first.is_visible("“Jolene” is already in Oldies.") and first.is_disabled("Save")
 }
+
+test "a title can't be listed again with different spaces, since the log would show it twice" {
+  tab = open_tab("/")
+  tab.click("Edit Hits")
+  tab.paste(css("textarea"), "Hey Jude\nHey  Jude\nRespect")
+  expect tab.is_visible("“Hey Jude” is already in this list.") and tab.is_disabled("Save")
+}

@@ -47,6 +47,13 @@ test "saving needs a name, and warns before it replaces a mix" {
   expect names(tab).size == 4 and figures(tab)[1] == "720 39% 55% 59% 29%"
 }
 
+test "a saved mix's name can't be taken again with different spaces" {
+  tab = open_tab("/")
+  tab.click("Save mix")
+  tab.type("Name", "Top  40")
+  expect tab.is_visible("This will replace the saved mix with that name.")
+}
+
 test "opening a mix can be undone" {
   tab = open_tab("/")
   tab.click("Open Classics")
