@@ -127,3 +127,10 @@ test "a title can't be listed again with different spaces, since the log would s
   tab.paste(css("textarea"), "Hey Jude\nHey  Jude\nRespect")
   expect tab.is_visible("“Hey Jude” is already in this list.") and tab.is_disabled("Save")
 }
+
+test "a category's name is judged as it will show" {
+  tab = open_tab("/")
+  tab.click("Add a category")
+  tab.paste("Name", each("New  songs", "New\u{a0}songs", "Old\u{ad}ies", "\u{200b}"))
+  expect tab.is_disabled("Save")
+}
