@@ -4,6 +4,24 @@ import unicode { name_key }
 import ./mix { Category }
 import ./rotation { max_songs }
 
+// A name or title as a reader sees it, with one plain space between its words. Any that comes from
+// a form or a link goes through this first, or two that look the same would count as different.
+pub fn tidy(typed: Str) -> Text {
+  var shown = ""
+  for char in typed.chars {
+    if not is_stray(char) { shown.push_char(char) }
+  }
+
+  unicode.words(shown).join(" ")
+}
+
+// Joiners, variation selectors and tags don't show either, but they shape letters and emoji.
+fn is_stray(char: Char) -> Bool {
+  unicode.is_default_ignorable(char)
+    and char is not ('\u{200c}' | '\u{200d}' | '\u{180b}'..='\u{180f}' | '\u{fe00}'..='\u{fe0f}'
+      | '\u{e0020}'..='\u{e01ef}')
+}
+
 // Whether a category could have these labels beside the others. Two texts read the same if they
 // differ only in case, in the spaces at their ends, or in how an accent was typed.
 pub spec fn fit(name: Str, titles: [Text], others: [Category]) -> Bool {

@@ -62,3 +62,8 @@ test "a label with nothing to see is blank" (gap: Gap, stray: Stray) {
   expect titles.parse("A\n{unseen}\nB") == ["A", "B"]
   expect opened(("Hits", []), (unseen, [])) is none
 }
+
+test "tidying keeps what shapes a letter or an emoji" {
+  title = each("می\u{200c}خواهم", "\u{2764}\u{fe0f}\u{200d}\u{1f525}", "Cafe\u{301}")
+  expect tidy(title) == title
+}

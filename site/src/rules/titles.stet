@@ -143,5 +143,5 @@ fn made_up(color: Color, song: Size) -> Text {
 
 // Reads a title from each line that isn't blank.
 pub fn parse(text: Str) -> List<Text> {
-  text.lines().map(line => "{unicode.trim(line)}").filter(title => not title.is_empty())
+  text.lines().map(line => labels.tidy(line)).filter(title => not title.is_empty())
 }

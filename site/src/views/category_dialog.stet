@@ -1,5 +1,4 @@
 // Edits a category's name and titles, or removes it. With no index, it adds a category.
-import unicode
 import widgets/dialog
 import ../rules/labels { Problem }
 import ../rules/mix { Category }
@@ -8,16 +7,17 @@ import ../rules/titles
 import ../state/desk
 
 pub view CategoryDialog(index: Size?, on.close) {
-  var name: Text = category_at(index)?.name else ""
+  var typed_name: Text = category_at(index)?.name else ""
   var lines = category_at(index).map(it => it.titles.join("\n")) else ""
+  live name = labels.tidy(@typed_name)
   live listed = titles.parse(@lines)
   live others = desk.current.categories.filter(it => it.color != category_at(index)?.color)
   live problem = labels.problem(@name, @listed, @others)
 
   fn save() {
     match index {
-      some(at) => desk.relabel(at, unicode.trim(@name), @listed)
-      none => desk.add_category(unicode.trim(@name), @listed)
+      some(at) => desk.relabel(at, @name, @listed)
+      none => desk.add_category(@name, @listed)
     }
 
     on.close()
@@ -28,7 +28,7 @@ pub view CategoryDialog(index: Size?, on.close) {
       <h2>
         if index is none { "Add a category" } else { "Edit category" }
       </h2>
-      <label>"Name" <input autofocus maxlength="30" value={edit @name}/></label>
+      <label>"Name" <input autofocus maxlength="30" value={edit @typed_name}/></label>
       <label>
         "Titles"
         <textarea rows="6" value={edit @lines}></textarea>

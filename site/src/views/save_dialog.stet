@@ -1,14 +1,14 @@
 // Asks for the name under which to save the current mix.
-import unicode
 import widgets/dialog
 import widgets/toasts
+import ../rules/labels
 import ../rules/shelf { Saved }
 import ../state/desk
 import ../state/library
 
 pub view SaveDialog(on.close) {
   var typed = ""
-  live name: Text = unicode.trim(@typed)
+  live name = labels.tidy(@typed)
   live is_taken = library.saved.has(@name)
 
   fn save() {
