@@ -26,3 +26,7 @@ test "a link is refused if it has a title twice, or doesn't fill its hour" {
   expect parse(forged(`"name":"Soul","titles":["A","so what"]`)) is none
   expect parse(forged(`"name":"Soul"`, slots: 4)) is none
 }
+
+test "a link is refused if it has a blank title" {
+  expect parse(forged(`"name":"Soul","titles":["A","","B"]`)) is none
+}
