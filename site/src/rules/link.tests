@@ -1,4 +1,5 @@
 import ./samples
+import ./titles
 
 test "a mix reads back from its link" {
   var shared = samples.first_mix()
@@ -29,4 +30,24 @@ test "a link is refused if it has a title twice, or doesn't fill its hour" {
 
 test "a link is refused if it has a blank title" {
   expect parse(forged(`"name":"Soul","titles":["A","","B"]`)) is none
+}
+
+table Piece | text: Str {
+  letter    | "A"
+  accented  | "é"
+  space     | " "
+  line_feed | "\n"
+  carriage  | "\r"
+  hidden    | "\u{200b}"
+  mark      | "\u{feff}"
+}
+
+type Pieces = List<Piece> where it.size <= 4
+type FewTitles = List<Pieces> where it.size <= 3
+
+test "any titles that a link brings come back from the form as they were" (drawn: FewTitles) {
+  sent = drawn.map(pieces => pieces.map(piece => "{piece.text}").join(""))
+  shared = parse(forged(`"name":"Soul","titles":` + json.encode(sent))) else return
+  listed = shared.categories[1].titles
+  expect listed.size == sent.size and titles.parse(listed.join("\n")) == listed
 }
