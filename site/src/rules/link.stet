@@ -15,6 +15,7 @@ pub fn parse(fragment: Str) -> Mix? {
   for edit category in written.categories {
     category.name = labels.tidy(category.name)
     category.titles = category.titles.map(title => labels.tidy(title))
+    if category.titles.any(title => title.is_empty()) { return none }
   }
 
   written.checked()
