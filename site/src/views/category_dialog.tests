@@ -134,3 +134,34 @@ test "a category's name is judged as it will show" {
   tab.paste("Name", each("New  songs", "New\u{a0}songs", "Old\u{ad}ies", "\u{200b}"))
   expect tab.is_disabled("Save")
 }
+
+test "a form warns before it replaces titles that another tab has saved since it opened" {
+  (first, second) = (open_tab("/"), open_tab("/"))
+  first.click("Edit Hits")
+  first.type("Name", "Power")
+  type_titles(second, "Hits", "Jolene\nRespect")
+  second.click("Save")
+  expect first.texts(css("dialog .alert"))
+    == ["Another tab has changed this category's name or titles."]
+  first.click("Replace")
+  expect second.texts(css(".strip .name")) == ["Power", "New songs", "Oldies"]
+}
+
+test "a form keeps its titles when another tab removes its category, and can add it again" {
+  (first, second) = (open_tab("/"), open_tab("/"))
+  type_titles(first, "Hits", "Jolene\nRespect")
+  second.click("Edit Hits")
+  second.click("Remove, and give its slots to Oldies")
+  expect first.texts(css("dialog .alert"))
+    == ["Another tab has removed this category. Saving adds it again."]
+  first.click("Save")
+  expect shares(first) == ["3", "9", "0"] and first.value("Songs in Hits") == "2"
+}
+
+test "a new category can't be saved once another tab has added the sixth" {
+  (first, second) = (open_tab("/"), open_tab("/"))
+  first.click("Add a category")
+  first.type("Name", "Mine")
+  for name in ["Local", "Soul", "Live"] { add(second, name) }
+  expect first.is_disabled("Save") and first.is_visible("The mix has no room for another category.")
+}

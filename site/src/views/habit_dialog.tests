@@ -62,3 +62,14 @@ test "changing one listener's times keeps another's" {
   tab.click(css(".who", text: "Weekender"))
   expect tab.texts(css(".diary-day small")) == ["Sat"]
 }
+
+test "the form warns before it replaces times that another tab has saved since it opened" {
+  (first, second) = (open_tab("/"), open_tab("/"))
+  first.click("Change times")
+  second.click("Change times")
+  second.type("First from", "06:00")
+  second.click("Save")
+  expect first.texts(css("dialog .alert")) == ["Another tab has changed these times."]
+  first.click("Replace")
+  expect second.texts(css(".percent"))[0] == "39%"
+}
