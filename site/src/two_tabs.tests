@@ -1,12 +1,22 @@
 // Whatever another tab does to the mix, neither tab's work is lost without a word.
 import json
-import test_tabs { BrowserTab, css, open_tab }
+import test_tabs { BrowserTab, css, open_blank_tab }
 import ./rules/mix { Mix, Trade }
 import ./rules/samples
 
 with test_tabs
 
-// What the other tab does to the first mix, and whether that's in the way of each form.
+// A short hour is quick to draw.
+fn small_mix() -> Mix { samples.three_way((1, 20), (1, 25), (1, 220)) }
+
+fn open_small_mix() -> BrowserTab {
+  tab = open_blank_tab()
+  tab.store(:local, "mix", json.encode(small_mix()))
+  tab.visit("/")
+  tab
+}
+
+// What the other tab does to that mix, and whether that's in the way of each form.
 table Change   | stops_editing: Bool | stops_adding: Bool {
   trade        | false               | false
   resize_hits  | false               | false
@@ -19,7 +29,7 @@ table Change   | stops_editing: Bool | stops_adding: Bool {
 }
 
 fn Change.made(self) -> Mix {
-  var it = samples.first_mix()
+  var it = small_mix()
   match self {
     :trade => it.trade(Trade { giver: 0, taker: 1 })
     :resize_hits => it.resize_list(0, 21)
@@ -44,7 +54,7 @@ fn stored_mix(tab: BrowserTab) -> Mix {
 test "a form saves beside another tab's change, or else keeps what was typed and says why" {
   set_time_limit(120s)
   (is_adding, change) = (each(false, true), Change.all[each(0..Change.all.size)])
-  tab = open_tab("/")
+  tab = open_small_mix()
   tab.click(if is_adding { "Add a category" } else { "Edit Hits" })
   tab.type("Name", "Mine")
   tab.type(css("textarea"), "My song")

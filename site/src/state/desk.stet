@@ -57,7 +57,10 @@ pub fn relabel(index: Size, name: Str, titles: [Text]) {
 }
 
 pub fn add_category(name: Str, titles: [Text]) {
-  change(it => { _ = it.add_category(name, titles) })
+  change(it => {
+    _ = it.add_category(name, titles) else panic("the form let a bad category by")
+  })
+
   select(@current.categories.size - 1)
 }
 

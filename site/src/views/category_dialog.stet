@@ -1,21 +1,28 @@
-// Edits a category's name and titles, or removes it. With no index, it adds a category.
+// Edits a category's name and titles, or removes it. With no color, it adds a category.
 import widgets/dialog
 import ../rules/labels { Problem }
-import ../rules/mix { Category }
+import ../rules/mix { Color }
 import ../rules/rotation { max_songs }
 import ../rules/titles
 import ../state/desk
 
-pub view CategoryDialog(index: Size?, on.close) {
-  var typed_name: Text = category_at(index)?.name else ""
-  var lines = category_at(index).map(it => it.titles.join("\n")) else ""
+// A category is known here by its color, since another tab may move it while the form is open.
+pub view CategoryDialog(color: Color?, on.close) {
+  live index = desk.current.categories.find_where(it => it.color == color)
+  live category = desk.current.categories.get(try @index)
+  live others = desk.current.categories.filter(it => it.color != color)
+  var opened = @category
+  var typed_name: Text = @category?.name else ""
+  var lines = @category.map(it => it.titles.join("\n")) else ""
   live name = labels.tidy(@typed_name)
   live listed = titles.parse(@lines)
-  live others = desk.current.categories.filter(it => it.color != category_at(index)?.color)
   live problem = labels.problem(@name, @listed, @others)
+  live has_room = @others.size < Color.all.size
+  live would_replace =
+    @category is some(now) and (now.name != @opened?.name or now.titles != @opened?.titles)
 
   fn save() {
-    match index {
+    match @index {
       some(at) => desk.relabel(at, @name, @listed)
       none => desk.add_category(@name, @listed)
     }
@@ -26,7 +33,7 @@ pub view CategoryDialog(index: Size?, on.close) {
   <dialog.AlertDialog aria-label="Category" on.close={on.close()}>
     <form on.submit={save()}>
       <h2>
-        if index is none { "Add a category" } else { "Edit category" }
+        if @index is none { "Add a category" } else { "Edit category" }
       </h2>
       <label>"Name" <input autofocus maxlength="30" value={edit @typed_name}/></label>
       <label>
@@ -40,16 +47,27 @@ pub view CategoryDialog(index: Size?, on.close) {
       if @problem is some(problem) and warning(problem) is some(why) {
         <p class="alert danger" role="alert">{why}</p>
       }
+      if not @has_room {
+        <p class="alert danger" role="alert">"The mix has no room for another category."</p>
+      } else if @would_replace {
+        <p class="alert warning" role="alert">
+          "Another tab has changed this category's name or titles."
+        </p>
+      } else if color is not none and @category is none {
+        <p class="alert warning" role="alert">
+          "Another tab has removed this category. Saving adds it again."
+        </p>
+      }
       <footer>
         <button type="button" on.click={on.close()}>"Cancel"</button>
-        <button class="primary" disabled={@problem is not none}>"Save"</button>
+        <button class="primary" disabled={@problem is not none or not @has_room}>
+          if @would_replace { "Replace" } else { "Save" }
+        </button>
       </footer>
     </form>
-    if index is some(at) and not @others.is_empty() { <Removal index={at}/> }
+    if @index is some(at) and not @others.is_empty() { <Removal index={at} on.close={on.close()}/> }
   </dialog.AlertDialog>
 }
-
-fn category_at(index: Size?) -> Category? { desk.current.categories.get(try index) }
 
 // A new form has no name yet, which isn't worth a warning.
 fn warning(problem: Problem) -> Text? {
@@ -62,7 +80,12 @@ fn warning(problem: Problem) -> Text? {
   }
 }
 
-view Removal(index: Size) {
+view Removal(index: Size, on.close) {
+  fn remove(heir: Size) {
+    desk.remove_category(index, heir)
+    on.close()
+  }
+
   <div class="removal">
     <small>"Or remove this category, and give its slots to:"</small>
     <div class="row">
@@ -71,7 +94,7 @@ view Removal(index: Size) {
         <button
           class="small"
           aria-label="Remove, and give its slots to {category.name}"
-          on.click={desk.remove_category(index, heir)}
+          on.click={remove(heir)}
         >
           <span class="dot color-{category.color.name}"></span>
           {category.name}

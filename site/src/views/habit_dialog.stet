@@ -47,7 +47,9 @@ fn time_of(minute: MinuteOfDay) -> TimeOfDay {
 fn minute_of(moment: TimeOfDay) -> MinuteOfDay { moment.hour * 60 + moment.minute }
 
 pub view HabitDialog(listener: Listener, on.close) {
-  var entries = entries_for(audience.habit_of(listener))
+  var opened = audience.habit_of(listener)
+  var entries = entries_for(@opened)
+  live would_replace = audience.habit_of(listener) != @opened
 
   fn save() {
     audience.set_habit(listener, @entries.habit())
@@ -72,6 +74,9 @@ pub view HabitDialog(listener: Listener, on.close) {
         "The second pair can be left empty. Either can run past midnight."
       </small>
       if @entries.problem() is some(why) { <p class="alert danger" role="alert">{why}</p> }
+      if @would_replace {
+        <p class="alert warning" role="alert">"Another tab has changed these times."</p>
+      }
       <footer>
         <button
           type="button"
@@ -81,7 +86,9 @@ pub view HabitDialog(listener: Listener, on.close) {
           "Reset"
         </button>
         <button type="button" on.click={on.close()}>"Cancel"</button>
-        <button class="primary" disabled={@entries.problem() is not none}>"Save"</button>
+        <button class="primary" disabled={@entries.problem() is not none}>
+          if @would_replace { "Replace" } else { "Save" }
+        </button>
       </footer>
     </form>
   </dialog.Dialog>

@@ -1,7 +1,7 @@
 // The controls for the mix: the hour, and a strip for each category.
 import icons { Icon }
 import widgets/toasts
-import ../rules/mix { Category }
+import ../rules/mix { Category, Color }
 import ../rules/rotation { ListSize }
 import ../state/desk
 import ../words
@@ -12,6 +12,9 @@ import ./trade_menu { HourStepper, ShareStepper }
 pub view Mixer() {
   var is_adding = false
 
+  // The form isn't in its strip, so that it keeps what's typed if another tab removes the category.
+  var edited: Color? = none
+
   <section class="mixer" aria-label="The hour">
     <header>
       <h2>"The hour"</h2>
@@ -20,7 +23,7 @@ pub view Mixer() {
     <Record/>
     <ul>
       for category in desk.current.categories key category.color {
-        <Strip category={category}/>
+        <Strip category={category} on.open={@edited = category.color}/>
       }
     </ul>
     if desk.current.unused_color() is not none {
@@ -29,13 +32,15 @@ pub view Mixer() {
       </button>
     }
     if @is_adding {
-      <CategoryDialog index={none} on.close={@is_adding = false}/>
+      <CategoryDialog color={none} on.close={@is_adding = false}/>
+    }
+    if @edited is not none {
+      <CategoryDialog color={@edited} on.close={@edited = none}/>
     }
   </section>
 }
 
-view Strip(category: Category) {
-  var is_editing = false
+view Strip(category: Category, on.open) {
   index = desk.current.categories.find_where(it => it.color == category.color) else return
 
   <li class="strip color-{category.color.name}" class.selected={index == desk.selected}>
@@ -47,13 +52,10 @@ view Strip(category: Category) {
       class="icon ghost small pencil"
       aria-label="Edit {category.name}"
       data-tip="Edit its name and titles"
-      on.click={@is_editing = true}
+      on.click={on.open()}
     >
       <Icon name={icons.pencil}/>
     </button>
-    if @is_editing {
-      <CategoryDialog index={index} on.close={@is_editing = false}/>
-    }
     <div class="setting">
       <small>"Slots"</small>
       <ShareStepper party={index} name={category.name} slots={category.slots}/>
