@@ -1,0 +1,17 @@
+import ./samples { three_way }
+
+// The song column of the file's first plays, for a list with these titles.
+fn songs_written(typed: [Text]) -> List<Text> {
+  var station = three_way((1, 1), (0, 1), (0, 1))
+  station.relabel(0, "Hits", typed)
+  csv.rows(to_csv(station, :day_before), ',')[1..=typed.size].map(row => row[3])
+}
+
+test "the file has the mark without which Excel garbles accents" {
+  expect to_csv(samples.first_mix(), :day_before).starts_with("\u{feff}Day,Time,")
+}
+
+test "a title that a spreadsheet would turn into a date or a number is marked as text" {
+  expect songs_written(["1-2-3", "7/11", "007", "True", "1979", "9 to 5", "Déjà Vu"])
+    == ["'1-2-3", "'7/11", "'007", "'True", "1979", "9 to 5", "Déjà Vu"]
+}
