@@ -8,7 +8,7 @@ import ./rotation { hours_in_day }
 import ./titles
 
 pub fn to_csv(mix: Mix, look_back: LookBack) -> Text {
-  var file = csv.Writer.for_people(',')
+  var file = csv.Writer.for_people(',', [:general, :general, :words, :words])
   file.write_row(["Day", "Time", "Category", "Song", "Same hour as {look_back.label}"])
   lists = titles.of(mix)
   for play in log.of_week(mix) {
@@ -22,5 +22,6 @@ pub fn to_csv(mix: Mix, look_back: LookBack) -> Text {
     ])
   }
 
-  file.take_text()
+  // Excel needs this mark to read the file as UTF-8.
+  "\u{feff}{file.take_text()}"
 }
