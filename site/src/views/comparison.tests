@@ -1,5 +1,5 @@
 // The percentages here were worked out apart from this program, by playing the week from queues.
-import test_tabs { BrowserTab, css, open_tab }
+import test_tabs { BrowserTab, css, open_tab, role, wait }
 import ../steps { shares }
 
 with test_tabs
@@ -94,4 +94,13 @@ test "saved mixes are counted with the look back that's chosen" {
   tab = open_tab("/")
   tab.type("Flag the same hour as", "any earlier day")
   expect figures(tab)[1] == "{(26 + 6) * 24} 41% 33% 75% 33%"
+}
+
+test "a saved mix's categories and list sizes can be read with the keyboard" {
+  tab = open_tab("/")
+  tab.press_in("Open Classics", "shift+tab")
+  wait(1s)
+  expect tab.texts(role(:tooltip)) == [
+    "Hits: 3 an hour, from a list of 19. New songs: 1 an hour, from a list of 11. Oldies: 8 an hour, from a list of 450.",
+  ]
 }

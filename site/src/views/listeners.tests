@@ -53,3 +53,11 @@ test "the diary's titles follow a list that's cut short" {
   expect tab.texts(css(".most-heard li:first-child > *"))[1..] == ["Jolene", "×30"]
   expect tab.count(css(".discs .disc")) == 90
 }
+
+test "the songs that a listener hears can be read with the keyboard" {
+  tab = open_tab("/")
+  tab.click(css(".who", text: "Weekender"))
+  tab.press_in("Show titles", "space")
+  heard = tab.texts(css(".hearing .title"))
+  expect heard.size == 72 and heard[2] == "Quiet Roses · 10:10 am"
+}
