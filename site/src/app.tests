@@ -93,7 +93,7 @@ test "the page still works when the browser won't store anything" {
 // A chart's bar has its title in the log, and a dot in the log has its name in the mixer.
 test "every other tooltip can take the focus, or its words can be shown" {
   tab = open_tab("/")
-  if tab.is_visible("Show titles") { tab.press_in("Show titles", "space") }
+  tab.press_in("Show titles", "space")
   expect tab.count(css("[data-tip]")) > 0
   expect tab.count(css("[data-tip]:not(button, [tabindex='0'], .play, .hour-log .dot)")) == 0
 }

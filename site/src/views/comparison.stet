@@ -93,17 +93,16 @@ pub view Comparison() {
 
 view MixName(row: Score) {
   shown = row.mix() else return
+  summary = shown.categories
+    .map(it => "{it.name}: {it.slots} an hour, from a list of {it.songs}.")
+    .join(" ")
 
   <div class="mix" class.current={row.name is none}>
     <strong class="clipped">{row.name else "Current mix"}</strong>
-    <div class="shares">
+    <div class="shares" role="img" tabindex="0" aria-label={summary} data-tip={summary}>
       for category in shown.categories key category.color {
         if category.slots == 0 { continue }
-        <span
-          class="color-{category.color.name}"
-          style.flex-grow={category.slots}
-          data-tip="{category.name}: {category.slots} an hour, from a list of {category.songs}"
-        >
+        <span class="color-{category.color.name}" style.flex-grow={category.slots}>
           "{category.slots}"
         </span>
       }

@@ -1,3 +1,4 @@
+label { width: fit-content }
 .diary { display: flex; flex-wrap: wrap; gap: 1rem 2.5rem }
 .days { display: grid; flex: 3 1 26rem; align-content: start; gap: 0.45rem }
 .diary-day { display: grid; grid-template-columns: 2.25rem minmax(0, 1fr) }
@@ -11,6 +12,9 @@
 .disc { display: grid; place-content: center; width: var(--disc); height: var(--disc); border: 2px solid var(--tone, #b5b0a8); border-radius: 50%; color: #1d1a17; font-size: calc(var(--disc) * 0.25 + 0.38rem); font-weight: 700; transition: background-color 0.3s }
 .again { background: var(--tone, #b5b0a8) }
 .legend { margin-top: 0.4rem }
+
+.discs.titled { --disc: 1.2rem; display: block; columns: 13rem; margin-bottom: 0.5rem }
+.hearing { display: grid; grid-template-columns: auto minmax(0, 1fr); gap: 0.4rem; padding-top: 0.25rem; font-size: 0.8rem; overflow-wrap: anywhere; break-inside: avoid }
 
 .most-heard { flex: 1 1 13rem; min-width: 0 }
 h3 { font-size: 0.9rem }

@@ -7,6 +7,9 @@ import ../words
 const max_most_heard = 5
 
 pub view DiaryView(diary: Diary) {
+  var shows_titles = false
+
+  <label class="inline"><input type="checkbox" checked={edit @shows_titles}/>"Show titles"</label>
   <div class="diary">
     <div class="days">
       for day, name in words.days key day {
@@ -14,8 +17,17 @@ pub view DiaryView(diary: Diary) {
         if hearings.is_empty() { continue }
         <div class="diary-day">
           <small>{name}</small>
-          <div class="discs">
-            for i, hearing in hearings key i { <Disc hearing={hearing}/> }
+          <div class="discs" class.titled={@shows_titles}>
+            for i, hearing in hearings key i {
+              if @shows_titles {
+                <span class="hearing">
+                  <Disc hearing={hearing} has_tip={false}/>
+                  <span class="title" aria-hidden="true">{caption(hearing)}</span>
+                </span>
+              } else {
+                <Disc hearing={hearing} has_tip={true}/>
+              }
+            }
           </div>
         </div>
       }
@@ -28,16 +40,20 @@ pub view DiaryView(diary: Diary) {
   </div>
 }
 
-view Disc(hearing: Hearing) {
+fn caption(hearing: Hearing) -> Text {
+  "{desk.title_of(hearing.play)} · {words.time_name(hearing.play.hour, hearing.play.minute)}"
+}
+
+view Disc(hearing: Hearing, has_tip: Bool) {
   category = desk.current.categories.get(hearing.play.category) else return
-  tip = "{desk.title_of(hearing.play)} · {words.time_name(hearing.play.hour, hearing.play.minute)}"
+  tip = caption(hearing)
 
   <span
     class="disc color-{category.color.name}"
     class.again={hearing.times > 1}
     role="img"
     aria-label="{tip}, heard {hearing.times.with_noun("time", "times")}"
-    data-tip={tip}
+    data-tip={if has_tip { tip } else { none }}
   >
     if hearing.times > 1 { "{hearing.times}" }
   </span>
