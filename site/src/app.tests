@@ -1,6 +1,6 @@
 import json
 import test_tabs { css, open_tab }
-import ./rules/mix { Category, Color, Mix }
+import ./rules/mix { Color, Mix, Written, WrittenCategory }
 import ./rules/samples
 import ./steps { shares, trade, turnovers }
 
@@ -100,7 +100,7 @@ test "every other tooltip can take the focus, or its words can be shown" {
 
 // Six categories in twenty slots, with long names and lists.
 fn largest_mix() -> Mix {
-  categories = Color.all.map(color => Category {
+  categories = Color.all.map(color => WrittenCategory {
     name: "Very long name for the {color.name}",
     color,
     slots: if color == :violet { 15 } else { 1 },
@@ -108,7 +108,7 @@ fn largest_mix() -> Mix {
     titles: ["Supercalifragilisticexpialidocious (The Extended Live Version in {color.name})"],
   })
 
-  Mix.from(categories) else panic("the slots don't make an hour")
+  Written { slots: 20, categories }.checked() else panic("the slots don't make an hour")
 }
 
 test "the largest mix fits a phone, a tablet and a laptop" {

@@ -1,7 +1,8 @@
 // Whatever another tab does to the mix, neither tab's work is lost without a word.
 import json
 import test_tabs { BrowserTab, css, open_blank_tab }
-import ./rules/mix { Mix, Trade }
+import ./rules/clock { Trade }
+import ./rules/mix { Mix }
 import ./rules/samples
 
 with test_tabs

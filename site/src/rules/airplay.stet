@@ -158,7 +158,7 @@ pub proof fn daily_hours_are_the_logs(
   require plays == log.of_week(mix) and category < mix.categories.size
   require song < mix.categories[category].songs
 
-  spec rotation = mix.categories[category].rotation()
+  spec rotation = mix.rotation(category)
   spec airplay = by_song(rotation, look_back)[song]
   claim every hour in 0..168 {
     airplay.hours.has(hour) == log.has_play(plays, category, song, hour)
@@ -180,7 +180,7 @@ pub proof fn daily_hours_are_the_logs(
 pub proof fn stuck_songs_are_the_logs(mix: Mix, plays: [Play], category: Size) {
   require plays == log.of_week(mix) and category < mix.categories.size
 
-  spec rotation = mix.categories[category].rotation()
+  spec rotation = mix.rotation(category)
   claim stuck_songs(rotation) == range_list(0, rotation.songs)
     .count(song => any hour in 0..24 { lands_daily(plays, category, song, hour) })
 

@@ -1,7 +1,7 @@
 // A category's labels are its name and the titles that were typed for it. A scheduler knows
 // categories and songs only by these, so no two in a mix may read the same.
 import unicode { name_key }
-import ./mix { Category }
+import ./mix { Category, WrittenCategory }
 import ./rotation { max_songs }
 
 // A name or title as a reader sees it, with one plain space between its words. Any that comes from
@@ -109,7 +109,7 @@ pub fn have_problem(categories: [Category]) -> Bool {
 
 // Gives a name to a category that has none, numbers a name that's taken, and drops any title that
 // has come before.
-pub fn mended(take categories: List<Category>) -> List<Category> {
+pub fn mended(take categories: List<WrittenCategory>) -> List<WrittenCategory> {
   var names = Set<Text>(), titles = Set<Text>()
   for edit it in categories {
     it.name = unique(if unicode.trim(it.name).is_empty() { "Unnamed" } else { it.name }, edit names)

@@ -35,9 +35,9 @@ fn Typed.text(self) -> Text {
 
 // What opens from a link that was made by hand, with a name and titles for each of two categories.
 fn opened(first: (Text, List<Text>), second: (Text, List<Text>)) -> mix.Mix? {
-  categories: List<Category> = [
-    Category { name: first.0, color: :blue, slots: 1, songs: 9, titles: first.1 },
-    Category { name: second.0, color: :pink, slots: 1, songs: 9, titles: second.1 },
+  categories: List<WrittenCategory> = [
+    WrittenCategory { name: first.0, color: :blue, slots: 1, songs: 9, titles: first.1 },
+    WrittenCategory { name: second.0, color: :pink, slots: 1, songs: 9, titles: second.1 },
   ]
   link.parse("{link.prefix}{codec.base64_url(json.encode(Written { slots: 2, categories }))}")
 }

@@ -1,5 +1,4 @@
 // The log has every song that the station plays in the week, in order.
-import ./clock
 import ./mix { Mix }
 import ./rotation { Rotation, hours_in_week }
 
@@ -15,48 +14,49 @@ spec fn is_in_rotation(mix: Mix, plays: [Play]) -> Bool {
   every at, play in plays {
     play.category < mix.categories.size
       and play.turn == turns_taken(plays[..at], play.category)
-      and play.song == mix.categories[play.category].rotation().song_at(play.turn)
+      and play.song == mix.rotation(play.category).song_at(play.turn)
   }
 }
 
 // The chart and the suggestions work from a Rotation alone, which takes the turns to come `slots`
 // to an hour. This says that the log agrees.
 spec fn is_in_its_hour(mix: Mix, play: Play) -> Bool {
-  category = mix.categories.get(play.category) else return false
-  play.hour * category.slots <= play.turn < (play.hour + 1) * category.slots
+  share = mix.usual.shares.get(play.category) else return false
+  play.hour * share <= play.turn < (play.hour + 1) * share
 }
 
 pub fn of_week(mix: Mix) -> List<Play> {
-  claim result.size == hours_in_week * mix.slots
+  claim result.size == hours_in_week * mix.usual.slots
   claim every at, play in result {
-    play.hour == at / mix.slots and play.category == clock.running_order(mix)[at % mix.slots]
+    play.hour == at / mix.usual.slots
+      and play.category == mix.usual.running_order()[at % mix.usual.slots]
   }
 
   // The songs are all as long, and follow one another with no break from midnight on Monday.
   claim every at, play in result {
-    play.minute < 60 and play.hour * 60 + play.minute == at * 60 / mix.slots
+    play.minute < 60 and play.hour * 60 + play.minute == at * 60 / mix.usual.slots
   }
 
   claim is_in_rotation(mix, result)
   claim every play in result { is_in_its_hour(mix, play) }
-  claim every index, category in mix.categories {
-    turns_taken(result, index) == category.rotation().turns_in_week()
+  claim every index in 0..mix.categories.size {
+    turns_taken(result, index) == mix.rotation(index).turns_in_week()
   }
 
-  order = clock.running_order(mix)
+  order = mix.usual.running_order()
   var turns: List<Size> = List.filled(mix.categories.size, 0), plays = List<Play>()
   for hour in 0..hours_in_week {
-    invariant plays.size == hour * mix.slots
+    invariant plays.size == hour * mix.usual.slots
     invariant every index, taken in turns { taken == turns_taken(plays, index) }
 
     for slot, category in order {
       invariant every index, taken in turns {
-        taken == hour * mix.categories[index].slots + order[..slot].count_of(index)
+        taken == hour * mix.usual.shares[index] + order[..slot].count_of(index)
       }
 
       turn = turns[category]
-      song = mix.categories[category].rotation().song_at(turn)
-      plays.push(Play { hour, minute: clock.start_minute(slot, mix), category, turn, song })
+      song = mix.rotation(category).song_at(turn)
+      plays.push(Play { hour, minute: mix.usual.start_minute(slot), category, turn, song })
       turns[category] += 1
     }
   }
@@ -66,12 +66,11 @@ pub fn of_week(mix: Mix) -> List<Play> {
 
 // The categories fill every hour of the log, each with exactly its share.
 pub proof fn every_hour_is_filled(mix: Mix, order: [Size], plays: [Play], index: Size, hour: Size) {
-  require plays == of_week(mix) and order == clock.running_order(mix)
+  require plays == of_week(mix) and order == mix.usual.running_order()
   require index < mix.categories.size and hour < hours_in_week
-  claim plays.count(play => play.hour == hour and play.category == index)
-    == mix.categories[index].slots
+  claim plays.count(play => play.hour == hour and play.category == index) == mix.usual.shares[index]
 
-  (from, to) = (hour * mix.slots, (hour + 1) * mix.slots)
+  (from, to) = (hour * mix.usual.slots, (hour + 1) * mix.usual.slots)
   prove every at, play in plays { (play.hour == hour) == (from <= at < to) }
   prove plays[from..to].map(play => play.category) == order
   prove plays == plays[..from] + plays[from..to] + plays[to..]
@@ -94,12 +93,7 @@ pub proof fn no_song_returns_early(mix: Mix, plays: [Play], first: Size, again: 
   category = plays[first].category
   prove turns_taken(plays[..first + 1], category) == plays[first].turn + 1
   no_turn_is_skipped(plays, category, first + 1, again)
-  rotation.others_play_first(
-    mix.categories[category].rotation(),
-    plays[first].turn,
-    plays[again].turn,
-    other,
-  )
+  rotation.others_play_first(mix.rotation(category), plays[first].turn, plays[again].turn, other)
 }
 
 // Whether the log has this song in this hour of the week.
@@ -124,7 +118,7 @@ pub spec fn follows(plays: [Play], category: Size, rotation: Rotation) -> Bool {
 
 pub proof fn follows_each_rotation(mix: Mix, plays: [Play], category: Size) {
   require plays == of_week(mix) and category < mix.categories.size
-  claim follows(plays, category, mix.categories[category].rotation())
+  claim follows(plays, category, mix.rotation(category))
 }
 
 pub proof fn has_play_for_each_turn(

@@ -10,7 +10,7 @@ import ./titles
 pub fn to_csv(mix: Mix, look_back: LookBack) -> Text {
   var file = csv.Writer.for_people(',', [:general, :general, :words, :words])
   file.write_row(["Day", "Time", "Category", "Song", "Same hour as {look_back.label}"])
-  lists = titles.of(mix)
+  (lists, rotations) = (titles.of(mix), mix.rotations())
   for play in log.of_week(mix) {
     category = mix.categories[play.category]
     file.write_row([
@@ -18,7 +18,7 @@ pub fn to_csv(mix: Mix, look_back: LookBack) -> Text {
       "{(play.hour % hours_in_day).zero_pad(2)}:{play.minute.zero_pad(2)}",
       category.name,
       lists[play.category][play.song],
-      if repeats.is_repeat(category.rotation(), play.turn, look_back) { "yes" } else { "no" },
+      if repeats.is_repeat(rotations[play.category], play.turn, look_back) { "yes" } else { "no" },
     ])
   }
 

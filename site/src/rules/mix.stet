@@ -1,33 +1,20 @@
-// A mix divides the hour's song slots among categories. A category is known by its index in the
-// mix.
+// A mix has the station's categories, and the clock that divides the hour among them. A category is
+// known by its index in the mix.
 import json { Json }
+import ./clock { Clock, HourSize, Trade }
 import ./labels
-import ./rotation { ListSize, Rotation, Share, max_slots }
+import ./rotation { ListSize, Rotation, Share }
 
 // Each category of a mix has a color of its own, which limits how many there can be.
 pub type Color = violet | teal | gold | blue | pink | lime
 
 // `titles` name the first songs on the list. Any beyond its size are kept in case it grows again.
-pub data Category {
-  name: Text,
-  color: Color,
-  slots: Share,
-  songs: ListSize,
-  titles: List<Text> = [],
-}
+pub data Category { name: Text, color: Color, songs: ListSize, titles: List<Text> = [] }
 
-pub fn Category.rotation(self) -> Rotation {
-  claim result.slots == @slots and result.songs == @songs
-
-  Rotation { slots: @slots, songs: @songs }
-}
-
-pub type HourSize = Int where 1 <= it <= max_slots
-
-// Other files can't write these fields, so only the functions here have to keep the hour filled,
-// and the names and titles apart.
-pub type Mix { pub readonly slots: HourSize, pub readonly categories: List<Category> }
-  claim @categories.sum(category => category.slots) == @slots
+// Other files can't write these fields, so only the functions here have to keep a share for each
+// category, and the names and titles apart.
+pub type Mix { pub readonly categories: List<Category>, pub readonly usual: Clock }
+  claim @usual.shares.size == @categories.size
   claim have_own_colors(@categories)
   claim labels.all_fit(@categories)
 
@@ -35,37 +22,61 @@ fn have_own_colors(categories: [Category]) -> Bool {
   Color.all.all(color => categories.count(category => category.color == color) <= 1)
 }
 
-// Returns none unless the categories' slots make an hour of a size that's allowed, and their colors
-// and labels differ.
-pub fn Mix.from(take categories: List<Category>) -> Mix? {
+// Returns none unless each category has a share, and their colors and labels differ.
+pub fn Mix.from(take categories: List<Category>, take usual: Clock) -> Mix? {
   claim (result is not none)
     == (have_own_colors(categories)
       and labels.all_fit(categories)
-      and 1 <= categories.sum(category => category.slots) <= 20)
-  claim if result is some(mix) { mix.categories == categories }
+      and usual.shares.size == categories.size)
+  claim if result is some(mix) { mix.categories == categories and mix.usual == usual }
 
   if not have_own_colors(categories) or labels.have_problem(categories) { return none }
-  slots = try HourSize.of(categories.sum(category => category.slots))
-  Mix { slots, categories }
+  if usual.shares.size != categories.size { return none }
+  Mix { categories, usual }
 }
 
-// A mix as it's stored or sent, which may not keep the rules.
-pub data Written { slots: HourSize, categories: List<Category> }
+// A mix as it's stored or sent, which may not keep the rules. Its slots are the usual hour's.
+pub data Written { slots: HourSize, categories: List<WrittenCategory> }
 pub Written is Json
 
-pub fn Written.checked(self) -> Mix? {
-  claim (result is not none)
-    == (have_own_colors(@categories)
-      and labels.all_fit(@categories)
-      and @categories.sum(category => category.slots) == @slots)
-  claim if result is some(it) { it.slots == @slots and it.categories == @categories }
+pub data WrittenCategory {
+  name: Text,
+  color: Color,
+  slots: Share,
+  songs: ListSize,
+  titles: List<Text> = [],
+}
 
-  mix = try Mix.from(@categories)
-  if mix.slots == @slots { mix } else { none }
+fn WrittenCategory.category(self) -> Category {
+  Category { name: @name, color: @color, songs: @songs, titles: @titles }
+}
+
+pub fn Written.checked(self) -> Mix? {
+  spec categories = @categories.map(it => it.category())
+  claim (result is not none)
+    == (have_own_colors(categories)
+      and labels.all_fit(categories)
+      and @categories.sum(it => it.slots) == @slots)
+  claim if result is some(mix) {
+    mix.categories == categories
+      and mix.usual.slots == @slots
+      and mix.usual.shares == @categories.map(it => it.slots)
+  }
+
+  usual = try Clock.from(@categories.map(it => it.slots))
+  if usual.slots != @slots { return none }
+  Mix.from(@categories.map(it => it.category()), usual)
 }
 
 pub Mix is StandIn {
-  fn stand_in(self) -> Written { Written { slots: @slots, categories: @categories } }
+  fn stand_in(self) -> Written {
+    categories = List.filled_by(@categories.size, index => {
+      Category { name, color, songs, titles } = @categories[index]
+      WrittenCategory { name, color, slots: @usual.shares[index], songs, titles }
+    })
+
+    Written { slots: @usual.slots, categories }
+  }
 
   // The page once stored whatever names a link had. Those are mended and not refused, since one mix
   // that couldn't be read would take all the saved ones with it.
@@ -79,75 +90,34 @@ pub Mix is StandIn {
 
 pub Mix is Json
 
-// One slot changes hands. With no giver the hour grows by a song, and with no taker it shrinks.
-pub data Trade { giver: Size?, taker: Size? }
+pub fn Mix.rotations(self) -> List<Rotation> {
+  claim result.size == @categories.size
+  claim every index, it in result { it == @rotation(index) }
 
-pub fn Mix.allows(self, trade: Trade) -> Bool {
-  spec slots_after = @slots + Int(trade.giver is none) - Int(trade.taker is none)
-  claim result
-    == (trade.giver != trade.taker
-      and 1 <= slots_after <= 20
-      and (every party in [trade.giver, trade.taker] { (party else 0) < @categories.size })
-      and every index, it in @categories { it.slots - Int(trade.giver == index) >= 0 })
-
-  can_give = match trade.giver {
-    some(giver) => giver < @categories.size and @categories[giver].slots > 0
-    none => @slots < max_slots
-  }
-
-  can_take = match trade.taker {
-    some(taker) => taker < @categories.size
-    none => @slots > 1
-  }
-
-  can_give and can_take and trade.giver != trade.taker
+  List.filled_by(@categories.size, index => @rotation(index))
 }
 
-// Does nothing if the trade isn't allowed.
+pub fn Mix.rotation(self, index: Size) -> Rotation {
+  require index < @categories.size
+  claim result.slots == @usual.shares[index] and result.songs == @categories[index].songs
+
+  Rotation { slots: @usual.shares[index], songs: @categories[index].songs }
+}
+
+// Does nothing if the clock doesn't allow the trade.
 pub fn Mix.trade(edit self, trade: Trade) {
-  claim @categories.size == old @categories.size
-  claim if not (old self).allows(trade) { identical(self, old self) }
-  claim if (old self).allows(trade) {
-    every index, before in old @categories {
-      after = @categories[index]
-      after.slots == before.slots + Int(trade.taker == index) - Int(trade.giver == index)
-        and after == Category { ..before, slots: after.slots }
-    }
-  }
+  claim @categories == old @categories and clock.is_traded(old @usual, @usual, trade)
 
-  if not @allows(trade) { return }
-  if trade.giver is some(giver) { @categories[giver].slots -= 1 } else { @slots += 1 }
-  if trade.taker is some(taker) { @categories[taker].slots += 1 } else { @slots -= 1 }
+  @usual.trade(trade)
 }
 
-// Every trade that could be made now. Those that change the size of the hour come last.
-pub fn Mix.trades(self) -> List<Trade> {
-  claim every trade: Trade { result.has(trade) == @allows(trade) }
-
-  var parties: List<Size?> = List.filled_by(@categories.size, index => some(index))
-  parties.push(none)
-  pairs = parties.flat_map(giver => parties.map(taker => Trade { giver, taker }))
-  prove every party: Size? {
-    if party is none or (party else 0) < @categories.size { parties.has(party) }
-  } by {
-    prove parties[party else @categories.size] == party
-  }
-
-  prove every giver in parties {
-    every taker in parties { pairs.has(Trade { giver, taker }) }
-  }
-
-  prove every trade: Trade {
-    if @allows(trade) { pairs.has(trade) }
-  }
-
-  pairs.filter(it => @allows(it))
-}
+pub spec fn has_same_clocks(before: Mix, after: Mix) -> Bool { after.usual == before.usual }
 
 pub fn Mix.resize_list(edit self, index: Size, songs: ListSize) {
   require index < @categories.size
   spec before = old @categories
   claim @categories == before.with_item_at(index, Category { ..before[index], songs })
+  claim has_same_clocks(old self, self)
 
   @categories[index].songs = songs
 }
@@ -162,6 +132,7 @@ pub fn Mix.relabel(edit self, index: Size, name: Str, titles: [Text]) {
   require index < @categories.size
   spec before = old @categories
   spec songs = size_with(titles, before[index].titles.size, before[index].songs)
+  claim has_same_clocks(old self, self)
   claim if labels.fit(name, titles, before.without(index)) {
     @categories == before.with_item_at(index, Category { ..before[index], name, titles, songs })
   } else {
@@ -196,8 +167,10 @@ pub fn Mix.add_category(edit self, name: Str, titles: [Text]) -> Size? {
   spec songs = size_with(titles, 0, new_list_size)
   claim (result is not none) == (before.size < 6 and labels.fit(name, titles, before))
   claim if result is some(index) {
-    added = Category { name, color: @categories[index].color, slots: 0, songs, titles }
-    index == before.size and @categories == before + [added]
+    added = Category { name, color: @categories[index].color, songs, titles }
+    index == before.size
+      and @categories == before + [added]
+      and clock.has_new_category(old @usual, @usual)
   } else {
     identical(self, old self)
   }
@@ -206,18 +179,17 @@ pub fn Mix.add_category(edit self, name: Str, titles: [Text]) -> Size? {
   color = try @unused_color()
   if labels.problem(name, titles, @categories) is not none { return none }
   size = ListSize.of(titles.size) else new_list_size
-  @categories.push(Category { name, color, slots: 0, songs: size, titles })
+  @categories.push(Category { name, color, songs: size, titles })
+  @usual.add_category()
   @categories.size - 1
 }
 
 // The heir takes over the slots of the category that goes.
 pub fn Mix.remove_category(edit self, index: Size, heir: Size) {
   require index < @categories.size and heir < @categories.size and index != heir
-  spec before = old @categories
-  spec slots = before[heir].slots + before[index].slots
-  claim @slots == old @slots
-  claim @categories == before.with_item_at(heir, Category { ..before[heir], slots }).without(index)
+  claim @categories == (old @categories).without(index)
+  claim clock.is_inherited(old @usual, @usual, index, heir)
 
-  @categories[heir].slots += @categories[index].slots
+  @usual.remove_category(index, heir)
   _ = @categories.remove(index)
 }

@@ -1,36 +1,35 @@
 import ./samples { three_way }
 
-fn shares(mix: Mix) -> List<Int> { mix.categories.map(category => Int(category.slots)) }
+fn shares(mix: Mix) -> List<Int> { mix.usual.shares.map(share => Int(share)) }
 
 test "a slot that one category gains is one that another loses" {
   var mix = samples.first_mix()
   mix.trade(Trade { giver: 2, taker: 1 })
-  expect shares(mix) == [5, 4, 3] and mix.slots == 12
+  expect shares(mix) == [5, 4, 3] and mix.usual.slots == 12
 }
 
 test "the hour grows and shrinks along with one category" {
   var mix = samples.first_mix()
   mix.trade(Trade { giver: none, taker: 1 })
-  expect shares(mix) == [5, 4, 4] and mix.slots == 13
+  expect shares(mix) == [5, 4, 4] and mix.usual.slots == 13
   mix.trade(Trade { giver: 0, taker: none })
-  expect shares(mix) == [4, 4, 4] and mix.slots == 12
+  expect shares(mix) == [4, 4, 4] and mix.usual.slots == 12
 }
 
 test "the last slot can change hands, but can't leave the hour" {
   mix = three_way((1, 9), (0, 9), (0, 9))
-  expect mix.trades().filter(trade => trade.giver is not none)
+  expect mix.usual.trades().filter(trade => trade.giver is not none)
     == [Trade { giver: 0, taker: 1 }, Trade { giver: 0, taker: 2 }]
 }
 
 test "a full hour can't grow" {
-  expect three_way((10, 9), (9, 9), (0, 9)).allows(Trade { giver: none, taker: 2 })
-  expect not three_way((10, 9), (10, 9), (0, 9)).allows(Trade { giver: none, taker: 2 })
+  expect three_way((10, 9), (9, 9), (0, 9)).usual.allows(Trade { giver: none, taker: 2 })
+  expect not three_way((10, 9), (10, 9), (0, 9)).usual.allows(Trade { giver: none, taker: 2 })
 }
 
 test "a mix needs from 1 to 20 slots" {
-  eleven = Category { name: "Hits", color: :violet, slots: 11, songs: 9 }
-  expect Mix.from([]) is none and Mix.from([eleven, Category { ..eleven, color: :teal }]) is none
-  expect Mix.from([eleven])?.slots == 11
+  expect Clock.from([]) is none and Clock.from([11, 11]) is none
+  expect Clock.from([11])?.slots == 11
 }
 
 test "a category that's removed leaves its slots to another, and its color to the next" {
@@ -69,7 +68,7 @@ table Label | text: Str {
 type Labels = List<(Label, List<Label>)> where 1 <= it.size <= 6
 
 test "a stored mix is read whatever its labels, and keeps its slots and sizes" (stored: Labels) {
-  categories = List.filled_by(stored.size, index => Category {
+  categories = List.filled_by(stored.size, index => WrittenCategory {
     name: stored[index].0.text,
     color: Color.all[index],
     slots: 2,
@@ -78,7 +77,8 @@ test "a stored mix is read whatever its labels, and keeps its slots and sizes" (
   })
 
   mix = json.decode<Mix>(json.encode(Written { slots: 2 * stored.size, categories }))
-  expect mix.categories.map(it => it.rotation()) == categories.map(it => it.rotation())
+  expect mix.usual.shares == categories.map(it => it.slots)
+  expect mix.categories.map(it => it.songs) == categories.map(it => it.songs)
   expect json.decode<Mix>(json.encode(mix)) == mix
 }
 

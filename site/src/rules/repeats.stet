@@ -68,14 +68,14 @@ pub fn total(mix: Mix, look_back: LookBack) -> Int {
   claim result == plays.count(play => is_repeat_in(plays, play, look_back))
 
   proof total_is_the_logs(mix, plays, look_back, mix.categories.size)
-  mix.categories.sum(category => count(category.rotation(), look_back))
+  mix.rotations().sum(it => count(it, look_back))
 }
 
 // A play is marked just if it's a repeat in the log, and a category's count is of those plays.
 pub proof fn count_is_the_logs(mix: Mix, plays: [Play], category: Size, look_back: LookBack) {
   require plays == log.of_week(mix) and category < mix.categories.size
 
-  spec rotation = mix.categories[category].rotation()
+  spec rotation = mix.rotation(category)
   claim every play in plays {
     if play.category == category {
       is_repeat(rotation, play.turn, look_back) == is_repeat_in(plays, play, look_back)

@@ -1,4 +1,5 @@
 // Mixes to start from.
+import ./clock { Clock }
 import ./mix { Category, Mix }
 import ./rotation { ListSize, Share }
 import ./shelf { Saved, Shelf }
@@ -10,11 +11,12 @@ pub fn three_way(
   oldies: (Share, ListSize),
 ) -> Mix {
   categories: List<Category> = [
-    Category { name: "Hits", color: :violet, slots: hits.0, songs: hits.1 },
-    Category { name: "New songs", color: :teal, slots: new_songs.0, songs: new_songs.1 },
-    Category { name: "Oldies", color: :gold, slots: oldies.0, songs: oldies.1 },
+    Category { name: "Hits", color: :violet, songs: hits.1 },
+    Category { name: "New songs", color: :teal, songs: new_songs.1 },
+    Category { name: "Oldies", color: :gold, songs: oldies.1 },
   ]
-  Mix.from(categories) else panic("the slots don't make an hour")
+  usual = Clock.from([hits.0, new_songs.0, oldies.0]) else panic("the slots don't make an hour")
+  Mix.from(categories, usual) else panic("the categories clash")
 }
 
 // Twenty hits in five slots fit a day exactly, so a first visit has something to find and mend.

@@ -85,11 +85,12 @@ pub proof fn offer_lowers_the_total(
 
   spec category = before.categories[index]
 
-  require offers(category.rotation(), look_back).has(offer)
+  require offers(before.rotation(index), look_back).has(offer)
   require after.categories
     == before.categories.with_item_at(index, Category { ..category, songs: offer.songs })
+  require mix.has_same_clocks(before, after)
 
-  spec cleared = repeats.count(category.rotation(), look_back) - offer.repeats
+  spec cleared = repeats.count(before.rotation(index), look_back) - offer.repeats
   claim cleared > 0
     and repeats.total(after, look_back) == repeats.total(before, look_back) - cleared
 }

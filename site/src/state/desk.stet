@@ -1,8 +1,9 @@
 // The mix that's being worked on, and which of its categories is in view.
 import storage
 import extra/undo { History }
+import ../rules/clock { Trade }
 import ../rules/log { Play }
-import ../rules/mix { Mix, Trade }
+import ../rules/mix { Mix }
 import ../rules/rotation { ListSize }
 import ../rules/samples
 import ../rules/titles
@@ -15,6 +16,7 @@ pub live can_redo = @history.can_redo()
 live stored = storage.slot("mix", samples.first_mix(), on.outside_change: @history.clear())
 pub live current = @stored.value
 pub live plays = log.of_week(@current)
+pub live rotations = @current.rotations()
 pub live lists = titles.of(@current)
 
 pub fn title_of(play: Play) -> Text { @lists[play.category][play.song] }
@@ -22,6 +24,7 @@ pub fn title_of(play: Play) -> Text { @lists[play.category][play.song] }
 var picked: Size = 0
 pub live selected: Size = if @picked < @current.categories.size { @picked } else { 0 }
 pub live category = @current.categories[@selected]
+pub live rotation = @rotations[@selected]
 pub live list = @lists[@selected]
 
 pub fn select(index: Size) { @picked = index }

@@ -93,18 +93,20 @@ pub view Comparison() {
 
 view MixName(row: Score) {
   shown = row.mix() else return
-  summary = shown.categories
-    .map(it => "{it.name}: {it.slots} an hour, from a list of {it.songs}.")
+  summary = List
+    .filled_by(shown.categories.size, index => {
+      it = shown.categories[index]
+      "{it.name}: {shown.usual.shares[index]} an hour, from a list of {it.songs}."
+    })
     .join(" ")
 
   <div class="mix" class.current={row.name is none}>
     <strong class="clipped">{row.name else "Current mix"}</strong>
     <div class="shares" role="img" tabindex="0" aria-label={summary} data-tip={summary}>
-      for category in shown.categories key category.color {
-        if category.slots == 0 { continue }
-        <span class="color-{category.color.name}" style.flex-grow={category.slots}>
-          "{category.slots}"
-        </span>
+      for index, category in shown.categories key category.color {
+        share = shown.usual.shares[index]
+        if share == 0 { continue }
+        <span class="color-{category.color.name}" style.flex-grow={share}>"{share}"</span>
       }
     </div>
   </div>

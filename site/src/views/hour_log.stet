@@ -3,7 +3,6 @@ import browser
 import fields
 import icons { Icon }
 import extra/data_table
-import ../rules/clock
 import ../rules/log_file
 import ../rules/repeats
 import ../rules/rotation { hours_in_day }
@@ -62,10 +61,10 @@ fn columns() -> List<data_table.Column> {
 }
 
 fn rows(hour: Size) -> List<SlotRow> {
-  order = clock.running_order(desk.current)
+  order = desk.current.usual.running_order()
   List.filled_by(order.size, slot => SlotRow {
     slot,
-    time: words.time_name(hour, clock.start_minute(slot, desk.current)),
+    time: words.time_name(hour, desk.current.usual.start_minute(slot)),
     category: order[slot],
   })
 }
@@ -87,11 +86,10 @@ view SlotTime(row: SlotRow) {
 }
 
 view Song(hour: Size, slot: Size) {
-  play = desk.plays.get(hour * desk.current.slots + slot) else return
-  category = desk.current.categories[play.category]
+  play = desk.plays.get(hour * desk.current.usual.slots + slot) else return
   title = desk.title_of(play)
 
-  if repeats.is_repeat(category.rotation(), play.turn, lens.look_back) {
+  if repeats.is_repeat(desk.rotations[play.category], play.turn, lens.look_back) {
     <mark>{title}</mark>
   } else {
     {title}

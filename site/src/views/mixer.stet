@@ -58,7 +58,7 @@ view Strip(category: Category, on.open) {
     </button>
     <div class="setting">
       <small>"Slots"</small>
-      <ShareStepper party={index} name={category.name} slots={category.slots}/>
+      <ShareStepper party={index} name={category.name} slots={desk.current.usual.shares[index]}/>
     </div>
     <div class="setting">
       <small>"Songs"</small>
@@ -70,7 +70,7 @@ view Strip(category: Category, on.open) {
     </div>
     <div class="setting result">
       <small>"Back every"</small>
-      <strong class="turnover">{words.turnover(category.rotation())}</strong>
+      <strong class="turnover">{words.turnover(desk.rotations[index])}</strong>
     </div>
   </li>
 }

@@ -1,12 +1,11 @@
 // The hour's clock, drawn as a record with a wedge for each slot.
-import ../rules/clock
 import ../state/desk
 
 const inner_radius = 50.0
 const outer_radius = 92.0
 
 pub view Record() {
-  live order = clock.running_order(desk.current)
+  live order = desk.current.usual.running_order()
   live names = @order.map(owner => desk.current.categories[owner].name)
 
   <svg
@@ -21,16 +20,16 @@ pub view Record() {
     }
     for radius in 57..90 by 7 { <circle class="groove" r={radius}/> }
     <circle class="label" r="43"/>
-    <text class="size" y="4">"{desk.current.slots}"</text>
+    <text class="size" y="4">"{desk.current.usual.slots}"</text>
     <text class="unit" y="19">
-      if desk.current.slots == 1 { "song an hour" } else { "songs an hour" }
+      if desk.current.usual.slots == 1 { "song an hour" } else { "songs an hour" }
     </text>
   </svg>
 }
 
 view Wedge(slot: Size, owner: Size) {
   category = desk.current.categories.get(owner) else return
-  sweep = 1.0 / F64(desk.current.slots)
+  sweep = 1.0 / F64(desk.current.usual.slots)
 
   // One dash of a thick ring makes a wedge, even when it has to go all the way round.
   <circle

@@ -1,13 +1,14 @@
 // Buttons that move one slot. Each opens a menu of who else it would affect, and how.
 import icons { Icon }
 import widgets/menus
-import ../rules/mix { Mix, Trade }
+import ../rules/clock { Trade }
+import ../rules/mix { Mix }
 import ../state/desk
 import ../words
 
 // `party` is the category whose slots the buttons change.
 pub view ShareStepper(party: Size, name: Str, slots: Int) {
-  live trades = desk.current.trades()
+  live trades = desk.current.usual.trades()
 
   <div class="stepper">
     <TradeMenu
@@ -27,7 +28,7 @@ pub view ShareStepper(party: Size, name: Str, slots: Int) {
 }
 
 pub view HourStepper() {
-  live trades = desk.current.trades()
+  live trades = desk.current.usual.trades()
 
   <div class="stepper">
     <TradeMenu
@@ -36,7 +37,7 @@ pub view HourStepper() {
       party={none}
       trades={@trades.filter(it => it.taker is none)}
     />
-    <output aria-label="Songs an hour">"{desk.current.slots}"</output>
+    <output aria-label="Songs an hour">"{desk.current.usual.slots}"</output>
     <TradeMenu
       name="More songs an hour"
       adds={true}
@@ -89,7 +90,8 @@ fn effects(before: Mix, trade: Trade) -> List<Text> {
   var after = copy before
   after.trade(trade)
   [trade.taker, trade.giver].filter_map(party => {
-    (was, now) = (before.categories[try party], after.categories[try party])
-    "{was.name}: {words.turnover(was.rotation())} → {words.turnover(now.rotation())}"
+    index = try party
+    (was, now) = (before.rotation(index), after.rotation(index))
+    "{before.categories[index].name}: {words.turnover(was)} → {words.turnover(now)}"
   })
 }

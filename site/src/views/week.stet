@@ -33,19 +33,19 @@ pub view Week() {
     </header>
     <tabs.Panel id="week" class="stack">
       <hgroup class="verdict" aria-live="polite">
-        <h2>{verdict(desk.category.rotation(), lens.look_back)}</h2>
-        <p>{reason(desk.category.rotation())}</p>
+        <h2>{verdict(desk.rotation, lens.look_back)}</h2>
+        <p>{reason(desk.rotation)}</p>
       </hgroup>
-      <WeekChart category={desk.category} titles={desk.list}/>
+      <WeekChart name={desk.category.name} rotation={desk.rotation} titles={desk.list}/>
       <Follow/>
-      <Sizes rotation={desk.category.rotation()}/>
+      <Sizes rotation={desk.rotation}/>
     </tabs.Panel>
   </section>
 }
 
 view TabLabel(index: Size) {
   category = desk.current.categories.get(index) else return
-  count = repeats.count(category.rotation(), lens.look_back)
+  count = repeats.count(desk.rotations[index], lens.look_back)
 
   <span class="dot color-{category.color.name}"></span>
   {category.name}

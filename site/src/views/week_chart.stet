@@ -1,33 +1,27 @@
 // One category's week, with a row for each day and a bar for each play. A bar's shade is its song's
 // place on the list, so a list that's stuck shows as upright stripes.
-import ../rules/mix { Category }
 import ../rules/repeats
-import ../rules/rotation { hours_in_day }
+import ../rules/rotation { Rotation, hours_in_day }
 import ../state/lens
 import ../words
 
-pub view WeekChart(category: Category, titles: [Text]) {
-  live marks = repeats.marks(category.rotation(), lens.look_back)
+pub view WeekChart(name: Str, rotation: Rotation, titles: [Text]) {
+  live marks = repeats.marks(rotation, lens.look_back)
 
-  <div
-    class="chart"
-    role="img"
-    aria-label="Every play of {category.name} this week, by day and hour"
-  >
+  <div class="chart" role="img" aria-label="Every play of {name} this week, by day and hour">
     <div class="axis">
       for hour in 0..hours_in_day by 3 { <span>{words.hour_name(hour)}</span> }
     </div>
-    for day, name in words.days key day {
-      <span class="day-name">{name}</span>
+    for day, day_name in words.days key day {
+      <span class="day-name">{day_name}</span>
       <div class="day">
         for hour in day * hours_in_day..(day + 1) * hours_in_day {
           <div class="hour">
-            for turn in hour * category.slots..(hour + 1) * category.slots {
+            for turn in hour * rotation.slots..(hour + 1) * rotation.slots {
               <Bar
-                category={category}
                 titles={titles}
                 hour={hour}
-                turn={turn}
+                song={rotation.song_at(turn)}
                 is_repeat={@marks[turn]}
               />
             }
@@ -44,16 +38,14 @@ pub view WeekChart(category: Category, titles: [Text]) {
 }
 
 // The keyboard follows a song with the picker that's under the chart.
-view Bar(category: Category, titles: [Text], hour: Size, turn: Size, is_repeat: Bool) {
-  live song = category.rotation().song_at(turn)
-
+view Bar(titles: [Text], hour: Size, song: Size, is_repeat: Bool) {
   <span
     class="play"
     class.repeat={is_repeat}
-    class.followed={@song == lens.followed}
-    style.--place={F64(@song) / F64(category.songs)}
+    class.followed={song == lens.followed}
+    style.--place={F64(song) / F64(titles.size)}
     role="presentation"
-    data-tip="{titles[@song]} · {words.days[hour / hours_in_day]} {words.hour_name(hour)}"
-    on.click={lens.follow(@song)}
+    data-tip="{titles[song]} · {words.days[hour / hours_in_day]} {words.hour_name(hour)}"
+    on.click={lens.follow(song)}
   ></span>
 }

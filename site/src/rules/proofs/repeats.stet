@@ -57,7 +57,7 @@ proof fn counts_agree(
 
 proof fn total_is_the_logs(mix: Mix, plays: [Play], look_back: LookBack, end: Size) {
   require plays == log.of_week(mix) and end <= mix.categories.size
-  claim mix.categories[..end].sum(category => count(category.rotation(), look_back))
+  claim mix.rotations()[..end].sum(it => count(it, look_back))
     == plays.count(play => play.category < end and is_repeat_in(plays, play, look_back))
 
   if end > 0 {
