@@ -40,13 +40,13 @@ pub fn by_song(rotation: Rotation, look_back: LookBack) -> List<Airplay> {
     }
 
     invariant every it in songs {
-      every reached in it.hours { reached * rotation.slots <= turn }
+      every reached in it.hours { rotation.turns_before(reached) <= turn }
     }
 
     invariant every place, it in songs {
       every reached: Size {
         it.hours.has(reached) == any earlier in 0..turn {
-          earlier / rotation.slots == reached and rotation.song_at(earlier) == place
+          rotation.hour_of(earlier) == reached and rotation.song_at(earlier) == place
         }
       }
     }
@@ -54,7 +54,7 @@ pub fn by_song(rotation: Rotation, look_back: LookBack) -> List<Airplay> {
     edit song = songs[rotation.song_at(turn)]
     song.plays += 1
     song.repeats += Int(is_repeat)
-    hour = turn / rotation.slots
+    hour = rotation.hour_of(turn)
     if song.hours.last() != hour { song.hours.push(hour) }
   }
 

@@ -1,33 +1,34 @@
+import ./examples { by_day, steady }
 import ./samples { three_way }
 
 test "a song that's back every four hours has the same six hours all week" {
-  song = by_song(Rotation { slots: 5, songs: 20 }, :day_before)[5]
+  song = by_song(steady(5, 20), :day_before)[5]
   expect (song.plays, song.repeats) == (42, 36)
   expect song.daily_hours() == [1, 5, 9, 13, 17, 21]
   expect song.hours_reached() == song.daily_hours()
 }
 
 test "a song that's back every 25 hours comes an hour later each day" {
-  song = by_song(Rotation { slots: 1, songs: 25 }, :whole_week)[3]
+  song = by_song(steady(1, 25), :whole_week)[3]
   expect (song.plays, song.repeats) == (7, 0)
   expect song.hours_reached() == [3, 4, 5, 6, 7, 8, 9] and song.daily_hours() == []
 }
 
 test "a song that plays twice in an hour is in that hour once" {
-  song = by_song(Rotation { slots: 2, songs: 1 }, :day_before)[0]
+  song = by_song(steady(2, 1), :day_before)[0]
   expect (song.plays, song.hours.size) == (336, 168)
 }
 
 test "the end of a long list doesn't play this week" {
-  songs = by_song(Rotation { slots: 1, songs: 170 }, :day_before)
+  songs = by_song(steady(1, 170), :day_before)
   expect songs[167].plays == 1 and songs[168] == Airplay {}
 }
 
 // Each of these lists slips by one slot a day, so a song stays in an hour for as many days as the
 // hour has slots.
 test "a song is stuck only if it keeps its hour on all seven days" {
-  expect stuck_songs(Rotation { slots: 6, songs: 145 }) == 0
-  expect stuck_songs(Rotation { slots: 7, songs: 169 }) == 24
+  expect stuck_songs(steady(6, 145)) == 0
+  expect stuck_songs(steady(7, 169)) == 24
 }
 
 // Few lists have only some songs stuck, so these are picked: they slip by a slot or two a day.
@@ -38,7 +39,7 @@ test "the stuck songs are those that a search of the log finds" {
     if play.category == 1 { seen.add((play.song, play.hour)) }
   }
 
-  rotation = Rotation { slots, songs }
+  rotation = steady(slots, songs)
   every_hour: List<Size> = List.filled_by(24, hour => hour)
   var stuck = 0
   for song, airplay in by_song(rotation, :whole_week) {
@@ -49,4 +50,9 @@ test "the stuck songs are those that a search of the log finds" {
   }
 
   expect stuck > 0 and stuck_songs(rotation) == stuck
+}
+
+test "a list that waits overnight is stuck if it fits the day's 85 turns" {
+  expect stuck_songs(by_day(17)) == 17 and stuck_songs(by_day(20)) == 0
+  expect by_song(by_day(17), :day_before)[0].daily_hours() == [5, 8, 11, 15, 18]
 }

@@ -110,7 +110,7 @@ pub spec fn follows(plays: [Play], category: Size, rotation: Rotation) -> Bool {
     if play.category == category {
       play.turn == turns_taken(plays[..at], category)
         and play.turn < rotation.turns_in_week()
-        and play.hour == play.turn / rotation.slots
+        and play.hour == rotation.hour_of(play.turn)
         and play.song == rotation.song_at(play.turn)
     }
   }

@@ -3,7 +3,7 @@
 import json { Json }
 import ./clock { Clock, HourSize, Trade }
 import ./labels
-import ./rotation { ListSize, Rotation, Share }
+import ./rotation { ListSize, Pace, Rotation, Share, hours_in_week }
 
 // Each category of a mix has a color of its own, which limits how many there can be.
 pub type Color = violet | teal | gold | blue | pink | lime
@@ -99,9 +99,11 @@ pub fn Mix.rotations(self) -> List<Rotation> {
 
 pub fn Mix.rotation(self, index: Size) -> Rotation {
   require index < @categories.size
-  claim result.slots == @usual.shares[index] and result.songs == @categories[index].songs
+  claim result.songs == @categories[index].songs
+  claim every hour in 0..168 { result.slots_in(hour) == @usual.shares[index] }
 
-  Rotation { slots: @usual.shares[index], songs: @categories[index].songs }
+  shares = List.filled(hours_in_week, @usual.shares[index])
+  Rotation { pace: Pace.from(shares), songs: @categories[index].songs }
 }
 
 // Does nothing if the clock doesn't allow the trade.

@@ -26,7 +26,7 @@ fn plays_in(rotation: Rotation, song: Size, hour: Size) -> Bool {
   require hour < hours_in_week
   claim result == rotation.has_turn(song, hour)
 
-  for turn in hour * rotation.slots..(hour + 1) * rotation.slots {
+  for turn in rotation.turns_before(hour)..rotation.turns_before(hour + 1) {
     if rotation.song_at(turn) == song { return true }
   }
 
@@ -36,11 +36,11 @@ fn plays_in(rotation: Rotation, song: Size, hour: Size) -> Bool {
 pub fn is_repeat(rotation: Rotation, turn: Size, look_back: LookBack) -> Bool {
   require turn < rotation.turns_in_week()
   claim result == any days_ago in 1..=look_back.days {
-    earlier = turn / rotation.slots - days_ago * 24
+    earlier = rotation.hour_of(turn) - days_ago * 24
     earlier >= 0 and plays_in(rotation, rotation.song_at(turn), earlier)
   }
 
-  hour = turn / rotation.slots
+  hour = rotation.hour_of(turn)
   for days_ago in 1..=min(look_back.days, hour / hours_in_day) {
     if plays_in(rotation, rotation.song_at(turn), hour - days_ago * hours_in_day) { return true }
   }

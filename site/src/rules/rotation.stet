@@ -14,12 +14,45 @@ pub const max_songs = 999
 pub type Share = Int where 0 <= it <= max_slots
 pub type ListSize = Int where 1 <= it <= max_songs, "A list has from 1 to 999 songs."
 
-pub data Rotation { slots: Share, songs: ListSize }
+// How a category's turns fall across the week. `starts` has the number of turns before each hour,
+// and then the week's total.
+pub type Pace { pub readonly starts: List<Size> }
+  claim @starts.size == 169 and @starts[0] == 0
+  claim every hour, start in @starts {
+    start <= hour * 20 and every earlier in 0..hour { @starts[earlier] <= start }
+  }
 
-pub fn Rotation.turns_in_week(self) -> Size {
-  claim result == @slots * 7 * 24
+// `shares` has the category's slots in each hour of the week.
+pub fn Pace.from(shares: [Share]) -> Pace {
+  require shares.size == hours_in_week
+  claim every hour, share in shares { result.starts[hour + 1] == result.starts[hour] + share }
 
-  @slots * hours_in_week
+  var starts: List<Size> = [0]
+  for hour, share in shares { starts.push(starts[hour] + share) }
+  Pace { starts }
+}
+
+pub data Rotation { pace: Pace, songs: ListSize }
+
+pub fn Rotation.turns_before(self, hour: Size) -> Size {
+  require hour <= hours_in_week
+
+  @pace.starts[hour]
+}
+
+pub fn Rotation.turns_in_week(self) -> Size { @turns_before(hours_in_week) }
+
+pub fn Rotation.slots_in(self, hour: Size) -> Size {
+  require hour < hours_in_week
+
+  @turns_before(hour + 1) - @turns_before(hour)
+}
+
+pub fn Rotation.hour_of(self, turn: Size) -> Size {
+  require turn < @turns_in_week()
+  claim result < 168 and @turns_before(result) <= turn < @turns_before(result + 1)
+
+  @pace.starts.partition_point(start => start <= turn) - 1
 }
 
 pub fn Rotation.song_at(self, turn: Size) -> Size {
@@ -30,17 +63,20 @@ pub fn Rotation.song_at(self, turn: Size) -> Size {
 
 // Whether the song has a turn in this hour of the week.
 pub spec fn Rotation.has_turn(self, song: Int, hour: Int) -> Bool {
-  any turn in 0..@turns_in_week() { turn / @slots == hour and @song_at(turn) == song }
+  any turn in 0..@turns_in_week() { @hour_of(turn) == hour and @song_at(turn) == song }
 }
 
-// The average wait for a song to come back, to the nearest minute. It's none for a list that has no
-// slots, and so never plays.
+// The week's average wait for a song to come back, to the nearest minute. It's none for a list that
+// never plays.
 pub fn Rotation.turnover_minutes(self) -> Int? {
-  claim (result is none) == (@slots == 0)
-  claim if result is some(minutes) { -@slots <= 2 * (minutes * @slots - @songs * 60) <= @slots }
+  claim (result is none) == (@turns_in_week() == 0)
+  claim if result is some(minutes) {
+    -@turns_in_week() < 2 * (minutes * @turns_in_week() - @songs * 168 * 60) <= @turns_in_week()
+  }
 
-  if @slots == 0 { return none }
-  (@songs * 60 + @slots / 2) / @slots
+  turns = @turns_in_week()
+  if turns == 0 { return none }
+  (@songs * hours_in_week * 60 + turns / 2) / turns
 }
 
 // Between two plays of one song, any other song on the list has a turn.

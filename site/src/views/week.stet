@@ -57,7 +57,7 @@ view TabLabel(index: Size) {
 }
 
 fn verdict(rotation: Rotation, look_back: LookBack) -> Text {
-  if rotation.slots == 0 { return "This list is off the air" }
+  if rotation.turns_in_week() == 0 { return "This list is off the air" }
   stuck = airplay.stuck_songs(rotation)
   if stuck == rotation.songs { return "Every song lands at the same hour every day" }
   if stuck > 0 {
@@ -70,11 +70,10 @@ fn verdict(rotation: Rotation, look_back: LookBack) -> Text {
 }
 
 fn reason(rotation: Rotation) -> Text {
-  if rotation.slots == 0 { return "Give it a slot in the hour to see its week." }
-  sizes =
-    "{rotation.songs.with_noun("song", "songs")} and {rotation.slots.with_noun("slot", "slots")}"
+  if rotation.turns_in_week() == 0 { return "Give it a slot in the hour to see its week." }
+  sizes = "{rotation.songs.with_noun("song", "songs")} and {rotation.slots_in(0).with_noun("slot", "slots")}"
   pace = "With {sizes} an hour, the list comes around every {words.turnover(rotation)}."
-  fits_the_day = rotation.slots * hours_in_day % rotation.songs == 0
+  fits_the_day = rotation.turns_before(hours_in_day) % rotation.songs == 0
   if fits_the_day {
     "{pace} That fits a day exactly, so each day is a copy of Monday."
   } else {

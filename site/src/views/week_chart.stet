@@ -17,7 +17,7 @@ pub view WeekChart(name: Str, rotation: Rotation, titles: [Text]) {
       <div class="day">
         for hour in day * hours_in_day..(day + 1) * hours_in_day {
           <div class="hour">
-            for turn in hour * rotation.slots..(hour + 1) * rotation.slots {
+            for turn in rotation.turns_before(hour)..rotation.turns_before(hour + 1) {
               <Bar
                 titles={titles}
                 hour={hour}
