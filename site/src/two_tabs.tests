@@ -32,7 +32,7 @@ table Change   | stops_editing: Bool | stops_adding: Bool {
 fn Change.made(self) -> Mix {
   var it = small_mix()
   match self {
-    :trade => it.trade(Trade { giver: 0, taker: 1 })
+    :trade => it.trade(none, Trade { giver: 0, taker: 1 })
     :resize_hits => it.resize_list(0, 21)
     :rename_hits => it.relabel(0, "Theirs", [])
     :title_hits => it.relabel(0, "Hits", ["Their song"])

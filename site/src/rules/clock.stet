@@ -1,5 +1,6 @@
 // A clock divides an hour's song slots among the categories, and puts them in a running order. A
 // category is known by its index in the mix.
+import json { Json }
 import ./rotation { Share, max_slots }
 
 pub type HourSize = Int where 1 <= it <= max_slots
@@ -7,6 +8,8 @@ pub type HourSize = Int where 1 <= it <= max_slots
 // Other files can't write these fields, so only the functions here have to keep the hour filled.
 pub type Clock { pub readonly slots: HourSize, pub readonly shares: List<Share> }
   claim @shares.sum(share => share) == @slots
+
+pub Clock is Json
 
 // Returns none unless the shares make an hour of a size that's allowed.
 pub fn Clock.from(take shares: List<Share>) -> Clock? {

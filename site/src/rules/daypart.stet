@@ -1,6 +1,7 @@
 // A daypart gives some of the week's hours a clock of their own.
 import unicode { name_key }
 import ./clock { Clock }
+import ./labels
 import ./rotation { days_in_week, hours_in_day, hours_in_week }
 
 // The clock for the hours that no daypart covers.
@@ -95,4 +96,11 @@ pub fn have_problem(dayparts: [Daypart]) -> Bool {
   }
 
   false
+}
+
+// Gives a name to a daypart that has none, and numbers a name that's taken.
+pub fn mended(take dayparts: List<Daypart>) -> List<Daypart> {
+  var names = Set.of([name_key(usual_name)])
+  for edit it in dayparts { it.name = labels.mended_name(it.name, edit names) }
+  dayparts
 }

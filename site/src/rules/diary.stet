@@ -31,11 +31,14 @@ pub fn keep(habit: Habit, plays: [Play]) -> Diary {
 }
 
 // The log rounds a song's start down to the minute, which never moves it into a spell or out of
-// one. Its play number `at` really starts `at * 60 / mix.usual.slots` minutes into the week.
+// one. A play really starts `slot * 60 / slots` minutes into its hour.
 pub proof fn rounding_changes_no_hearing(mix: Mix, plays: [Play], at: Size, from: Size, to: Size) {
   require plays == log.of_week(mix) and at < plays.size
-  claim (from <= plays[at].hour * 60 + plays[at].minute < to)
-    == (from * mix.usual.slots <= at * 60 < to * mix.usual.slots)
+
+  spec play = plays[at]
+  spec slots = mix.clock_at(play.hour).slots
+  claim (from <= play.hour * 60 + play.minute < to)
+    == (from * slots <= (play.hour * slots + play.slot) * 60 < to * slots)
 }
 
 fn numbered(heard: [Play]) -> List<Hearing> {

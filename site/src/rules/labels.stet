@@ -112,12 +112,16 @@ pub fn have_problem(categories: [Category]) -> Bool {
 pub fn mended(take categories: List<WrittenCategory>) -> List<WrittenCategory> {
   var names = Set<Text>(), titles = Set<Text>()
   for edit it in categories {
-    it.name = unique(if unicode.trim(it.name).is_empty() { "Unnamed" } else { it.name }, edit names)
+    it.name = mended_name(it.name, edit names)
     it.titles.truncate(max_songs)
     it.titles.retain(title => titles.add(name_key(title)))
   }
 
   categories
+}
+
+pub fn mended_name(name: Str, edit taken: Set<Text>) -> Text {
+  unique(if unicode.trim(name).is_empty() { "Unnamed" } else { name }, edit taken)
 }
 
 // Returns a label whose key wasn't taken, and takes it. That's the one that's wanted if it's free,

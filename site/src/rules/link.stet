@@ -18,5 +18,9 @@ pub fn parse(fragment: Str) -> Mix? {
     if category.titles.any(title => title.is_empty()) { return none }
   }
 
+  if edit written.dayparts is some(dayparts) {
+    for edit it in dayparts { it.name = labels.tidy(it.name) }
+  }
+
   written.checked()
 }

@@ -1,3 +1,4 @@
+import ./examples { morning_drive, on, with_daypart }
 import ./samples
 import ./titles
 
@@ -50,4 +51,47 @@ test "any titles that a link brings come back from the form as they were" (drawn
   shared = parse(forged(`"name":"Soul","titles":` + json.encode(sent))) else return
   listed = shared.categories[1].titles
   expect listed.size == sent.size and titles.parse(listed.join("\n")) == listed
+}
+
+fn two_dayparts() -> Mix {
+  with_daypart(morning_drive(), "Late show", on([6], 23, 2), [1, 1, 9])
+}
+
+// What opens from the link to that mix, once some of its text has been replaced.
+fn tampered(text: Str, replacement: Str) -> Mix? {
+  written = json.encode(two_dayparts())
+  expect written.contains(text)
+  parse("mix={codec.base64_url(written.replace(text, replacement))}")
+}
+
+test "a link carries the dayparts, and their names are tidied" {
+  expect parse(write(two_dayparts())) == two_dayparts()
+  expect tampered("Late show", " Late\u{a0} sh\u{ad}ow") == two_dayparts()
+}
+
+test "a link is refused if its dayparts break a rule" {
+  (text, replacement) = each(
+    ("Late show", "\u{200b}"),
+    ("Late show", "morning  DRIVE"),
+    ("Late show", "usual  hour"),
+    (`"letter":"b"`, `"letter":"a"`),
+    (`"letter":"b"`, `"letter":"g"`),
+    ("false,false,true]", "false,false,false]"),
+    ("false,false,true]", "false,true]"),
+    (`"to":2`, `"to":7`),
+    (`"to":2`, `"to":24`),
+    (`"from":23`, `"from":22.5`),
+    ("[1,1,9]", "[1,1,8]"),
+    ("[1,1,9]", "[2,9]"),
+    ("[1,1,9]", "[1,1,9,0]"),
+    ("[1,1,9]", "[3,-1,9]"),
+    (`11,"shares":[1,1,9]`, `0,"shares":[0,0,0]`),
+    (`11,"shares":[1,1,9]`, `21,"shares":[6,6,9]`),
+  )
+  expect tampered(text, replacement) is none
+}
+
+test "a link that was copied before there were dayparts opens with none" {
+  copied = "mix=eyJzbG90cyI6OSwiY2F0ZWdvcmllcyI6W3sibmFtZSI6IkhpdHMiLCJjb2xvciI6InZpb2xldCIsInNsb3RzIjo3LCJzb25ncyI6MjMsInRpdGxlcyI6W119LHsibmFtZSI6Ik5ldyBzb25ncyIsImNvbG9yIjoidGVhbCIsInNsb3RzIjowLCJzb25ncyI6MTcsInRpdGxlcyI6W119LHsibmFtZSI6Ik9sZGllcyIsImNvbG9yIjoiZ29sZCIsInNsb3RzIjoyLCJzb25ncyI6MTEwLCJ0aXRsZXMiOltdfV19"
+  expect parse(copied) == samples.three_way((7, 23), (0, 17), (2, 110))
 }

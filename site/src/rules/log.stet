@@ -2,8 +2,8 @@
 import ./mix { Mix }
 import ./rotation { Rotation, hours_in_week }
 
-// `hour` counts from the start of the week, and `minute` from the start of that hour.
-pub data Play { hour: Size, minute: Size, category: Size, turn: Size, song: Size }
+// `hour` counts from the start of the week, and `slot` and `minute` from the start of that hour.
+pub data Play { hour: Size, slot: Size, minute: Size, category: Size, turn: Size, song: Size }
 
 pub spec fn turns_taken(plays: [Play], category: Size) -> Int {
   plays.count(play => play.category == category)
@@ -18,23 +18,31 @@ spec fn is_in_rotation(mix: Mix, plays: [Play]) -> Bool {
   }
 }
 
-// The chart and the suggestions work from a Rotation alone, which takes the turns to come `slots`
-// to an hour. This says that the log agrees.
+// The chart and the suggestions work from a Rotation alone, which says in which hour each turn
+// comes. This says that the log agrees.
 spec fn is_in_its_hour(mix: Mix, play: Play) -> Bool {
-  share = mix.usual.shares.get(play.category) else return false
-  play.hour * share <= play.turn < (play.hour + 1) * share
+  rotation = mix.rotation(play.category)
+  rotation.turns_before(play.hour) <= play.turn < rotation.turns_before(play.hour + 1)
+}
+
+spec fn slots_before(mix: Mix, end: Size) -> Int {
+  range_list(0, end).sum(hour => mix.clock_at(hour).slots)
+}
+
+// An hour's songs are all as long, and follow one another in its clock's order with no break.
+pub spec fn is_on_its_clock(mix: Mix, play: Play) -> Bool {
+  if play.hour >= 168 { return false }
+  clock = mix.clock_at(play.hour)
+  play.slot < clock.slots
+    and play.category == clock.running_order()[play.slot]
+    and play.minute == play.slot * 60 / clock.slots
 }
 
 pub fn of_week(mix: Mix) -> List<Play> {
-  claim result.size == hours_in_week * mix.usual.slots
+  // It has every slot of every hour, in order.
+  claim result.size == slots_before(mix, 168)
   claim every at, play in result {
-    play.hour == at / mix.usual.slots
-      and play.category == mix.usual.running_order()[at % mix.usual.slots]
-  }
-
-  // The songs are all as long, and follow one another with no break from midnight on Monday.
-  claim every at, play in result {
-    play.minute < 60 and play.hour * 60 + play.minute == at * 60 / mix.usual.slots
+    is_on_its_clock(mix, play) and at == slots_before(mix, play.hour) + play.slot
   }
 
   claim is_in_rotation(mix, result)
@@ -43,20 +51,14 @@ pub fn of_week(mix: Mix) -> List<Play> {
     turns_taken(result, index) == mix.rotation(index).turns_in_week()
   }
 
-  order = mix.usual.running_order()
+  rotations = mix.rotations()
   var turns: List<Size> = List.filled(mix.categories.size, 0), plays = List<Play>()
   for hour in 0..hours_in_week {
-    invariant plays.size == hour * mix.usual.slots
-    invariant every index, taken in turns { taken == turns_taken(plays, index) }
-
-    for slot, category in order {
-      invariant every index, taken in turns {
-        taken == hour * mix.usual.shares[index] + order[..slot].count_of(index)
-      }
-
+    clock = mix.clock_at(hour)
+    for slot, category in clock.running_order() {
       turn = turns[category]
-      song = mix.rotation(category).song_at(turn)
-      plays.push(Play { hour, minute: mix.usual.start_minute(slot), category, turn, song })
+      song = rotations[category].song_at(turn)
+      plays.push(Play { hour, slot, minute: clock.start_minute(slot), category, turn, song })
       turns[category] += 1
     }
   }
@@ -64,20 +66,11 @@ pub fn of_week(mix: Mix) -> List<Play> {
   plays
 }
 
-// The categories fill every hour of the log, each with exactly its share.
-pub proof fn every_hour_is_filled(mix: Mix, order: [Size], plays: [Play], index: Size, hour: Size) {
-  require plays == of_week(mix) and order == mix.usual.running_order()
-  require index < mix.categories.size and hour < hours_in_week
-  claim plays.count(play => play.hour == hour and play.category == index) == mix.usual.shares[index]
-
-  (from, to) = (hour * mix.usual.slots, (hour + 1) * mix.usual.slots)
-  prove every at, play in plays { (play.hour == hour) == (from <= at < to) }
-  prove plays[from..to].map(play => play.category) == order
-  prove plays == plays[..from] + plays[from..to] + plays[to..]
-  prove plays[..from].count(play => play.hour == hour and play.category == index) == 0
-  prove plays[to..].count(play => play.hour == hour and play.category == index) == 0
-  prove plays[from..to].count(play => play.hour == hour and play.category == index)
-    == order.count_of(index)
+// The categories fill every hour of the log, each with exactly its share of that hour's clock.
+pub proof fn every_hour_is_filled(mix: Mix, plays: [Play], index: Size, hour: Size) {
+  require plays == of_week(mix) and index < mix.categories.size and hour < hours_in_week
+  claim plays.count(play => play.hour == hour and play.category == index)
+    == mix.clock_at(hour).shares[index]
 }
 
 // Within a category, no song returns until all the others have played.

@@ -1,7 +1,8 @@
-// A mix has the station's categories, and the clock that divides the hour among them. A category is
-// known by its index in the mix.
+// A mix has the station's categories, and the clocks that divide its hours among them. A category
+// is known by its index in the mix. So is a daypart, where none stands for the usual hour.
 import json { Json }
 import ./clock { Clock, HourSize, Trade }
+import ./daypart { Daypart, Letter, Times }
 import ./labels
 import ./rotation { ListSize, Pace, Rotation, Share, hours_in_week }
 
@@ -12,9 +13,14 @@ pub type Color = violet | teal | gold | blue | pink | lime
 pub data Category { name: Text, color: Color, songs: ListSize, titles: List<Text> = [] }
 
 // Other files can't write these fields, so only the functions here have to keep a share for each
-// category, and the names and titles apart.
-pub type Mix { pub readonly categories: List<Category>, pub readonly usual: Clock }
+// category in each clock, and the names, titles and dayparts apart.
+pub type Mix {
+  pub readonly categories: List<Category>,
+  pub readonly usual: Clock,
+  pub readonly dayparts: List<Daypart> = [],
+}
   claim @usual.shares.size == @categories.size
+  claim can_schedule(@dayparts, @categories.size)
   claim have_own_colors(@categories)
   claim labels.all_fit(@categories)
 
@@ -22,21 +28,47 @@ fn have_own_colors(categories: [Category]) -> Bool {
   Color.all.all(color => categories.count(category => category.color == color) <= 1)
 }
 
-// Returns none unless each category has a share, and their colors and labels differ.
-pub fn Mix.from(take categories: List<Category>, take usual: Clock) -> Mix? {
+fn have_own_letters(dayparts: [Daypart]) -> Bool {
+  Letter.all.all(letter => dayparts.count(it => it.letter == letter) <= 1)
+}
+
+spec fn can_schedule(dayparts: [Daypart], categories: Int) -> Bool {
+  have_own_letters(dayparts)
+    and daypart.all_fit(dayparts)
+    and every it in dayparts { it.clock.shares.size == categories }
+}
+
+// Returns none unless each category has a share in each clock, their colors and labels differ, and
+// the dayparts fit together.
+pub fn Mix.from(
+  take categories: List<Category>,
+  take usual: Clock,
+  take dayparts: List<Daypart> = [],
+) -> Mix? {
   claim (result is not none)
     == (have_own_colors(categories)
       and labels.all_fit(categories)
-      and usual.shares.size == categories.size)
-  claim if result is some(mix) { mix.categories == categories and mix.usual == usual }
+      and usual.shares.size == categories.size
+      and can_schedule(dayparts, categories.size))
+  claim if result is some(mix) {
+    mix.categories == categories and mix.usual == usual and mix.dayparts == dayparts
+  }
 
   if not have_own_colors(categories) or labels.have_problem(categories) { return none }
   if usual.shares.size != categories.size { return none }
-  Mix { categories, usual }
+  if dayparts.any(it => it.clock.shares.size != categories.size) { return none }
+  if not have_own_letters(dayparts) or daypart.have_problem(dayparts) { return none }
+  Mix { categories, usual, dayparts }
 }
 
 // A mix as it's stored or sent, which may not keep the rules. Its slots are the usual hour's.
-pub data Written { slots: HourSize, categories: List<WrittenCategory> }
+// With no dayparts, it's written just as it was before there were any.
+pub data Written {
+  slots: HourSize,
+  categories: List<WrittenCategory>,
+  dayparts: List<Daypart>? = none,
+}
+
 pub Written is Json
 
 pub data WrittenCategory {
@@ -56,16 +88,18 @@ pub fn Written.checked(self) -> Mix? {
   claim (result is not none)
     == (have_own_colors(categories)
       and labels.all_fit(categories)
-      and @categories.sum(it => it.slots) == @slots)
+      and @categories.sum(it => it.slots) == @slots
+      and can_schedule(@dayparts else [], categories.size))
   claim if result is some(mix) {
     mix.categories == categories
       and mix.usual.slots == @slots
       and mix.usual.shares == @categories.map(it => it.slots)
+      and mix.dayparts == (@dayparts else [])
   }
 
   usual = try Clock.from(@categories.map(it => it.slots))
   if usual.slots != @slots { return none }
-  Mix.from(@categories.map(it => it.category()), usual)
+  Mix.from(@categories.map(it => it.category()), usual, dayparts: @dayparts else [])
 }
 
 pub Mix is StandIn {
@@ -75,7 +109,8 @@ pub Mix is StandIn {
       WrittenCategory { name, color, slots: @usual.shares[index], songs, titles }
     })
 
-    Written { slots: @usual.slots, categories }
+    dayparts = if @dayparts.is_empty() { none } else { some(@dayparts) }
+    Written { slots: @usual.slots, categories, dayparts }
   }
 
   // The page once stored whatever names a link had. Those are mended and not refused, since one mix
@@ -84,11 +119,51 @@ pub Mix is StandIn {
     claim if written.checked() is some(mix) { result == mix }
 
     written.checked()
-      else Written { ..written, categories: labels.mended(written.categories) }.checked()
+      else Written {
+        ..written,
+        categories: labels.mended(written.categories),
+        dayparts: written.dayparts.map(it => daypart.mended(it)),
+      }.checked()
   }
 }
 
 pub Mix is Json
+
+// Every hour of the week has exactly one clock. It's a daypart's just if that covers the hour.
+pub fn Mix.daypart_at(self, hour: Size) -> Size? {
+  require hour < hours_in_week
+  claim @has_clock(result)
+  claim every index, it in @dayparts { it.times.covers(hour) == (result == index) }
+
+  for index, it in @dayparts {
+    if it.times.has_hour(hour) { return index }
+  }
+
+  none
+}
+
+pub fn Mix.has_clock(self, owner: Size?) -> Bool {
+  if owner is some(index) { index < @dayparts.size } else { true }
+}
+
+pub fn Mix.clock_of(self, owner: Size?) -> read Clock {
+  require @has_clock(owner)
+
+  if owner is some(index) { @dayparts[index].clock } else { @usual }
+}
+
+pub fn Mix.clock_name(self, owner: Size?) -> Str {
+  require @has_clock(owner)
+
+  if owner is some(index) { @dayparts[index].name } else { daypart.usual_name }
+}
+
+pub fn Mix.clock_at(self, hour: Size) -> read Clock {
+  require hour < hours_in_week
+  claim result.shares.size == @categories.size
+
+  @clock_of(@daypart_at(hour))
+}
 
 pub fn Mix.rotations(self) -> List<Rotation> {
   claim result.size == @categories.size
@@ -100,20 +175,33 @@ pub fn Mix.rotations(self) -> List<Rotation> {
 pub fn Mix.rotation(self, index: Size) -> Rotation {
   require index < @categories.size
   claim result.songs == @categories[index].songs
-  claim every hour in 0..168 { result.slots_in(hour) == @usual.shares[index] }
+  claim every hour in 0..168 { result.slots_in(hour) == @clock_at(hour).shares[index] }
 
-  shares = List.filled(hours_in_week, @usual.shares[index])
+  shares = List.filled_by(hours_in_week, hour => @clock_at(hour).shares[index])
   Rotation { pace: Pace.from(shares), songs: @categories[index].songs }
 }
 
-// Does nothing if the clock doesn't allow the trade.
-pub fn Mix.trade(edit self, trade: Trade) {
-  claim @categories == old @categories and clock.is_traded(old @usual, @usual, trade)
-
-  @usual.trade(trade)
+// The dayparts are as they were, apart from their clocks.
+spec fn have_same_dayparts(before: Mix, after: Mix) -> Bool {
+  after.dayparts.size == before.dayparts.size and every at, it in before.dayparts {
+    after.dayparts[at] == Daypart { ..it, clock: after.dayparts[at].clock }
+  }
 }
 
-pub spec fn has_same_clocks(before: Mix, after: Mix) -> Bool { after.usual == before.usual }
+// Trades in one clock, and does nothing if that doesn't allow it.
+pub fn Mix.trade(edit self, owner: Size?, trade: Trade) {
+  require @has_clock(owner)
+  claim @categories == old @categories and have_same_dayparts(old self, self)
+  claim clock.is_traded((old self).clock_of(owner), @clock_of(owner), trade)
+  claim owner is none or @usual == old @usual
+  claim every at, it in old @dayparts { owner == at or @dayparts[at] == it }
+
+  if owner is some(index) { @dayparts[index].clock.trade(trade) } else { @usual.trade(trade) }
+}
+
+pub spec fn has_same_clocks(before: Mix, after: Mix) -> Bool {
+  after.usual == before.usual and after.dayparts == before.dayparts
+}
 
 pub fn Mix.resize_list(edit self, index: Size, songs: ListSize) {
   require index < @categories.size
@@ -172,7 +260,9 @@ pub fn Mix.add_category(edit self, name: Str, titles: [Text]) -> Size? {
     added = Category { name, color: @categories[index].color, songs, titles }
     index == before.size
       and @categories == before + [added]
+      and have_same_dayparts(old self, self)
       and clock.has_new_category(old @usual, @usual)
+      and every at, it in old @dayparts { clock.has_new_category(it.clock, @dayparts[at].clock) }
   } else {
     identical(self, old self)
   }
@@ -183,15 +273,75 @@ pub fn Mix.add_category(edit self, name: Str, titles: [Text]) -> Size? {
   size = ListSize.of(titles.size) else new_list_size
   @categories.push(Category { name, color, songs: size, titles })
   @usual.add_category()
+  for edit it in @dayparts { it.clock.add_category() }
   @categories.size - 1
 }
 
-// The heir takes over the slots of the category that goes.
+// The heir takes over the slots of the category that goes, in every clock.
 pub fn Mix.remove_category(edit self, index: Size, heir: Size) {
   require index < @categories.size and heir < @categories.size and index != heir
   claim @categories == (old @categories).without(index)
+  claim have_same_dayparts(old self, self)
   claim clock.is_inherited(old @usual, @usual, index, heir)
+  claim every at, it in old @dayparts {
+    clock.is_inherited(it.clock, @dayparts[at].clock, index, heir)
+  }
 
   @usual.remove_category(index, heir)
+  for edit it in @dayparts { it.clock.remove_category(index, heir) }
   _ = @categories.remove(index)
+}
+
+pub fn Mix.unused_letter(self) -> Letter? {
+  Letter.all.first_where(letter => @dayparts.count(it => it.letter == letter) == 0)
+}
+
+proof fn letters_add_up(dayparts: [Daypart]) {
+  claim dayparts.size == Letter.all.sum(letter => dayparts.count(it => it.letter == letter))
+}
+
+// A new daypart starts as a copy of the usual hour. Returns its index, or none if the mix has no
+// room for another, or it doesn't fit.
+pub fn Mix.add_daypart(edit self, name: Str, times: Times) -> Size? {
+  spec before = old @dayparts
+  claim @categories == old @categories and @usual == old @usual
+  claim (result is not none) == (before.size < 6 and daypart.fits(name, times, before))
+  claim if result is some(index) {
+    added = Daypart { letter: @dayparts[index].letter, name, times, clock: @usual }
+    index == before.size and @dayparts == before + [added]
+  } else {
+    identical(self, old self)
+  }
+
+  proof letters_add_up(@dayparts)
+  letter = try @unused_letter()
+  if daypart.problem(name, times, @dayparts) is not none { return none }
+  @dayparts.push(Daypart { letter, name, times, clock: @usual })
+  @dayparts.size - 1
+}
+
+// Does nothing if the name and times don't fit beside the other dayparts'.
+pub fn Mix.change_daypart(edit self, index: Size, name: Str, times: Times) {
+  require index < @dayparts.size
+  spec before = old @dayparts
+  claim @categories == old @categories and @usual == old @usual
+  claim if daypart.fits(name, times, before.without(index)) {
+    @dayparts == before.with_item_at(index, Daypart { ..before[index], name, times })
+  } else {
+    identical(self, old self)
+  }
+
+  var others = copy @dayparts
+  changed = others.remove(index)
+  if daypart.problem(name, times, others) is not none { return }
+  @dayparts[index] = Daypart { ..changed, name, times }
+}
+
+// Its hours go back to the usual hour.
+pub fn Mix.remove_daypart(edit self, index: Size) {
+  require index < @dayparts.size
+  claim @categories == old @categories and @usual == old @usual
+  claim @dayparts == (old @dayparts).without(index)
+
+  _ = @dayparts.remove(index)
 }

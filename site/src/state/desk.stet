@@ -47,7 +47,7 @@ pub fn step_forward() {
 
 pub fn open(other: Mix) { change(it => it = other) }
 
-pub fn trade(wanted: Trade) { change(it => it.trade(wanted)) }
+pub fn trade(wanted: Trade) { change(it => it.trade(none, wanted)) }
 
 pub fn resize_list(index: Size, songs: ListSize) {
   change(it => it.resize_list(index, songs))

@@ -88,7 +88,7 @@ fn heading(before: Mix, trade: Trade, party: Size?) -> Text {
 // How the trade would change the time that each list takes to come around.
 fn effects(before: Mix, trade: Trade) -> List<Text> {
   var after = copy before
-  after.trade(trade)
+  after.trade(none, trade)
   [trade.taker, trade.giver].filter_map(party => {
     index = try party
     (was, now) = (before.rotation(index), after.rotation(index))
