@@ -62,3 +62,6 @@ label.inline select { width: auto }
 .legend { display: flex; flex-wrap: wrap; gap: 0.3rem 1.25rem; margin: 0; padding: 0; color: var(--muted-foreground); font-size: 0.8rem; list-style: none }
 .legend li { display: flex; align-items: center; gap: 0.4rem; margin: 0 }
 .swatch { flex: none; width: 0.8rem; height: 0.8rem; border-radius: 2px }
+.times { display: grid; grid-template-columns: 1fr 1fr; gap: 0.75rem }
+.weekdays { display: flex; justify-content: space-between }
+.weekdays label { display: flex; flex: 1; flex-direction: column-reverse; align-items: center; gap: 0.25rem }

@@ -5,6 +5,7 @@ import widgets/toasts
 import widgets/tooltips
 import ./state/desk
 import ./views/comparison { Comparison }
+import ./views/dayparts { Dayparts }
 import ./views/hour_log { HourLog }
 import ./views/listeners { Listeners }
 import ./views/mixer { Mixer }
@@ -39,6 +40,7 @@ view Page() {
     <main>
       <Toolbar/>
       <Week/>
+      <Dayparts/>
       <Listeners/>
       <Comparison/>
       <HourLog/>

@@ -1,5 +1,7 @@
 // Steps that several of the page's tests take.
-import test_tabs { BrowserTab, css }
+import json
+import test_tabs { BrowserTab, css, open_blank_tab }
+import ./rules/mix { Mix }
 
 pub fn trade(tab: BrowserTab, button: Str, choice: Str) {
   tab.click(button)
@@ -10,6 +12,29 @@ pub fn set_songs(tab: BrowserTab, category: Str, songs: Str) {
   tab.type("Songs in {category}", songs)
   tab.press("enter")
 }
+
+pub fn open_with(mix: Mix) -> BrowserTab {
+  tab = open_blank_tab()
+  tab.store(:local, "mix", json.encode(mix))
+  tab.visit("/")
+  tab
+}
+
+// Fills in the form for a new daypart, without saving it. `days` are such as "Sat Sun".
+pub fn type_daypart(tab: BrowserTab, name: Str, days: Str, start: Str, end: Str) {
+  tab.click("Add a daypart")
+  tab.type("Name", name)
+  for day in days.words() { tab.click(css("dialog label", text: day)) }
+  tab.type("Start", start)
+  tab.type("End", end)
+}
+
+pub fn add_daypart(tab: BrowserTab, name: Str, days: Str, start: Str, end: Str) {
+  type_daypart(tab, name, days, start, end)
+  tab.click("Save")
+}
+
+pub fn clocks(tab: BrowserTab) -> List<Text> { tab.texts(css(".clocks strong")) }
 
 pub fn shares(tab: BrowserTab) -> List<Text> { tab.texts(css(".strip output")) }
 

@@ -1,6 +1,7 @@
 // How the page writes times and amounts.
-import ./rules/habits { Habit, Spell }
-import ./rules/rotation { Rotation }
+import ./rules/daypart { Times }
+import ./rules/habits { Day, Spell }
+import ./rules/rotation { Rotation, days_in_week, hours_in_day }
 
 // A span such as "45 min", "8 h 20 min" or "2 d 7 h". From two days up, it's to the nearest hour.
 pub fn span(minutes: Int) -> Text {
@@ -22,6 +23,12 @@ pub fn turnover(rotation: Rotation) -> Text {
 }
 
 pub const days: List<Text> = ["Mon", "Tue", "Wed", "Thu", "Fri", "Sat", "Sun"]
+
+const full_days: List<Text> =
+  ["Monday", "Tuesday", "Wednesday", "Thursday", "Friday", "Saturday", "Sunday"]
+
+// An hour of the week, such as "Friday 9 am".
+pub fn day_and_hour(hour: Int) -> Text { "{full_days[hour / hours_in_day]} {hour_name(hour)}" }
 
 // An hour of the day, such as "8 am". It takes an hour of the week too.
 pub fn hour_name(hour: Int) -> Text { "{(hour + 11) % 12 + 1} {half_of_day(hour)}" }
@@ -46,16 +53,24 @@ pub fn listed(items: [Text]) -> Text {
 expect listed(["a"]) == "a" and listed(["a", "b", "c"]) == "a, b and c"
 
 // Days such as "Mon–Fri" or "Sat and Sun".
-pub fn days_of(habit: Habit) -> Text {
-  sorted = habit.days.sorted()
+pub fn days_of(chosen: [Day]) -> Text {
+  sorted = chosen.sorted()
   names = sorted.map(day => days[day])
   is_a_run = sorted.size > 2 and sorted[sorted.size - 1] - sorted[0] == sorted.size - 1
   if is_a_run { "{names[0]}–{names[names.size - 1]}" } else { listed(names) }
 }
 
-expect days_of(Habit { days: [3, 1, 2], spells: [] }) == "Tue–Thu"
-expect days_of(Habit { days: [0, 2, 3], spells: [] }) == "Mon, Wed and Thu"
+expect days_of([3, 1, 2]) == "Tue–Thu"
+expect days_of([0, 2, 3]) == "Mon, Wed and Thu"
 
 pub fn spell_name(spell: Spell) -> Text {
   "{time_name(spell.from / 60, spell.from % 60)} to {time_name(spell.to / 60, spell.to % 60)}"
+}
+
+// A daypart's times, such as "Mon–Fri, 6 am to 10 am".
+pub fn times_of(times: Times) -> Text {
+  week: List<Day> = List.filled_by(days_in_week, day => day)
+  hours = "{hour_name(times.from)} to {hour_name(times.to)}"
+  next_day = if times.to <= times.from { " the next day" } else { "" }
+  "{days_of(week.filter(day => times.days[day]))}, {hours}{next_day}"
 }

@@ -1,7 +1,8 @@
-// The mix that's being worked on, and which of its categories is in view.
+// The mix that's being worked on, and which of its categories and clocks are in view.
 import storage
 import extra/undo { History }
 import ../rules/clock { Trade }
+import ../rules/daypart { Letter, Times }
 import ../rules/log { Play }
 import ../rules/mix { Mix }
 import ../rules/rotation { ListSize }
@@ -29,6 +30,14 @@ pub live list = @lists[@selected]
 
 pub fn select(index: Size) { @picked = index }
 
+// The daypart whose clock the record and the slot controls show, or none for the usual hour.
+var picked_letter: Letter? = none
+pub live shown_daypart: Size? = @current.dayparts.find_where(it => it.letter == @picked_letter)
+pub live shown_letter: Letter? = @shown_daypart.map(index => @current.dayparts[index].letter)
+pub live clock = @current.clock_of(@shown_daypart)
+
+pub fn show_clock(letter: Letter?) { @picked_letter = letter }
+
 fn change(make_change: fn(edit Mix)) {
   var next = copy @current
   @history.change(edit next, make_change)
@@ -47,7 +56,10 @@ pub fn step_forward() {
 
 pub fn open(other: Mix) { change(it => it = other) }
 
-pub fn trade(wanted: Trade) { change(it => it.trade(none, wanted)) }
+pub fn trade(wanted: Trade) {
+  owner = @shown_daypart
+  change(it => it.trade(owner, wanted))
+}
 
 pub fn resize_list(index: Size, songs: ListSize) {
   change(it => it.resize_list(index, songs))
@@ -71,3 +83,18 @@ pub fn remove_category(index: Size, heir: Size) {
   change(it => it.remove_category(index, heir))
   select(if heir < index { heir } else { heir - 1 })
 }
+
+pub fn add_daypart(name: Str, times: Times) {
+  change(it => {
+    _ = it.add_daypart(name, times) else panic("the form let a bad daypart by")
+  })
+
+  show_clock(@current.dayparts.last()?.letter)
+}
+
+pub fn change_daypart(index: Size, name: Str, times: Times) {
+  change(it => it.change_daypart(index, name, times))
+  show_clock(@current.dayparts[index].letter)
+}
+
+pub fn remove_daypart(index: Size) { change(it => it.remove_daypart(index)) }

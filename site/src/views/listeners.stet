@@ -65,5 +65,5 @@ fn summary(habit: Habit, heard: Diary) -> Text {
   spells = words.listed(habit.spells.map(words.spell_name))
   songs = heard.hearings.size.with_noun("song", "songs")
   repeats = heard.repeats().with_noun("repeat", "repeats")
-  "Listens {words.days_of(habit)}, {spells}. Hears {songs}, including {repeats}."
+  "Listens {words.days_of(habit.days)}, {spells}. Hears {songs}, including {repeats}."
 }

@@ -20,3 +20,5 @@ ul { display: grid; grid-template-columns: minmax(0, 1fr); gap: 0.5rem; margin: 
 .setting small { color: var(--muted-foreground) }
 .result { text-align: end }
 .turnover { color: var(--tone) }
+
+label.picker select { flex: 1; width: 0; text-overflow: ellipsis }

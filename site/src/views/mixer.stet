@@ -1,6 +1,7 @@
 // The controls for the mix: the hour, and a strip for each category.
 import icons { Icon }
 import widgets/toasts
+import ../rules/daypart { Letter, usual_name }
 import ../rules/mix { Category, Color }
 import ../rules/rotation { ListSize }
 import ../state/desk
@@ -20,6 +21,7 @@ pub view Mixer() {
       <h2>"The hour"</h2>
       <HourStepper/>
     </header>
+    if not desk.current.dayparts.is_empty() { <ClockPicker/> }
     <Record/>
     <ul>
       for category in desk.current.categories key category.color {
@@ -40,6 +42,20 @@ pub view Mixer() {
   </section>
 }
 
+view ClockPicker() {
+  live chosen: Text = desk.shown_letter?.name else "usual"
+
+  <label class="inline picker">
+    "Clock"
+    <select value={@chosen} on.change={desk.show_clock(Letter.from_name(value))}>
+      <option value="usual">{usual_name}</option>
+      for it in desk.current.dayparts key it.letter {
+        <option value={it.letter.name}>{it.name}</option>
+      }
+    </select>
+  </label>
+}
+
 view Strip(category: Category, on.open) {
   index = desk.current.categories.find_where(it => it.color == category.color) else return
 
@@ -58,7 +74,7 @@ view Strip(category: Category, on.open) {
     </button>
     <div class="setting">
       <small>"Slots"</small>
-      <ShareStepper party={index} name={category.name} slots={desk.current.usual.shares[index]}/>
+      <ShareStepper party={index} name={category.name} slots={desk.clock.shares[index]}/>
     </div>
     <div class="setting">
       <small>"Songs"</small>

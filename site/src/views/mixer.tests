@@ -1,5 +1,6 @@
 import test_tabs { css, open_tab }
-import ../steps { set_songs, shares, trade, turnovers }
+import ../rules/examples { morning_drive }
+import ../steps { add_daypart, open_with, set_songs, shares, trade, turnovers }
 
 with test_tabs
 
@@ -73,4 +74,42 @@ test "a size that's out of range is told the limits, and put back" {
   tab = open_tab("/")
   set_songs(tab, "Hits", "1000")
   expect tab.is_visible("A list has from 1 to 999 songs.") and tab.value("Songs in Hits") == "20"
+}
+
+test "a new daypart's clock comes into view, and a trade changes only that one" {
+  tab = open_tab("/")
+  add_daypart(tab, "Morning drive", "Mon Tue Wed Thu Fri", "6 am", "10 am")
+  expect shares(tab) == ["5", "3", "4"] and turnovers(tab) == ["4 h", "8 h 20 min", "2 d 7 h"]
+  expect tab.texts(css(".figure"))[..5] == ["720", "39%", "55%", "59%", "29%"]
+
+  trade(tab, "Fewer slots for Hits", "Drop a slot from the hour")
+  for _ in 0..3 { trade(tab, "Fewer songs an hour", "Take a slot from Oldies") }
+  expect shares(tab) == ["4", "3", "1"] and tab.count(css(".wedge")) == 8
+  expect tab.attribute(css(".record"), "aria-label")?.starts_with("Morning drive plays ") == true
+  expect turnovers(tab) == ["4 h 6 min", "8 h 20 min", "2 d 12 h"]
+
+  tab.type("Clock", "Usual hour")
+  expect shares(tab) == ["5", "3", "4"] and tab.count(css(".wedge")) == 12
+  expect turnovers(tab) == ["4 h 6 min", "8 h 20 min", "2 d 12 h"]
+}
+
+// Morning drive has 20 hours, so the hits would go from 820 plays to 840, and the oldies from 612
+// to 592.
+test "the menu says what a trade in a daypart would do to the week's averages" {
+  tab = open_with(morning_drive())
+  tab.type("Clock", "Morning drive")
+  tab.click("More slots for Hits")
+  expect tab.texts(css(".trade > *"))[3..6]
+    == ["Take a slot from Oldies", "Hits: 4 h 6 min → 4 h", "Oldies: 2 d 12 h → 2 d 14 h"]
+}
+
+test "a menu closes when another tab removes its clock" {
+  first = open_with(morning_drive())
+  second = open_tab("/")
+  first.type("Clock", "Morning drive")
+  first.click("More slots for Hits")
+  expect first.count(css(".trade")) == 3
+  second.click("Edit the daypart Morning drive")
+  second.click("Remove")
+  expect first.count(css(".trade")) == 0 and shares(first) == ["5", "3", "4"]
 }

@@ -1,4 +1,4 @@
-// Buttons that move one slot. Each opens a menu of who else it would affect, and how.
+// Buttons that move one slot in the clock that's in view. Each opens a menu of who else it would affect, and how.
 import icons { Icon }
 import widgets/menus
 import ../rules/clock { Trade }
@@ -8,7 +8,7 @@ import ../words
 
 // `party` is the category whose slots the buttons change.
 pub view ShareStepper(party: Size, name: Str, slots: Int) {
-  live trades = desk.current.usual.trades()
+  live trades = desk.clock.trades()
 
   <div class="stepper">
     <TradeMenu
@@ -28,7 +28,7 @@ pub view ShareStepper(party: Size, name: Str, slots: Int) {
 }
 
 pub view HourStepper() {
-  live trades = desk.current.usual.trades()
+  live trades = desk.clock.trades()
 
   <div class="stepper">
     <TradeMenu
@@ -37,7 +37,7 @@ pub view HourStepper() {
       party={none}
       trades={@trades.filter(it => it.taker is none)}
     />
-    <output aria-label="Songs an hour">"{desk.current.usual.slots}"</output>
+    <output aria-label="Songs an hour">"{desk.clock.slots}"</output>
     <TradeMenu
       name="More songs an hour"
       adds={true}
@@ -53,10 +53,12 @@ view TradeMenu(name: Str, adds: Bool, party: Size?, trades: [Trade]) {
     if party is some(index) { desk.select(index) }
   }
 
+  // The key closes the menu if its clock goes, so that the trade isn't made in another.
   <menus.Menu
     class="icon ghost small"
     aria-label={name}
     popup_label={name}
+    key={desk.shown_letter}
     disabled={trades.is_empty()}
   >
     view label() {
@@ -88,7 +90,7 @@ fn heading(before: Mix, trade: Trade, party: Size?) -> Text {
 // How the trade would change the time that each list takes to come around.
 fn effects(before: Mix, trade: Trade) -> List<Text> {
   var after = copy before
-  after.trade(none, trade)
+  after.trade(desk.shown_daypart, trade)
   [trade.taker, trade.giver].filter_map(party => {
     index = try party
     (was, now) = (before.rotation(index), after.rotation(index))

@@ -1,3 +1,0 @@
-.times { display: grid; grid-template-columns: 1fr 1fr; gap: 0.75rem }
-.weekdays { display: flex; justify-content: space-between }
-.weekdays label { display: flex; flex: 1; flex-direction: column-reverse; align-items: center; gap: 0.25rem }
