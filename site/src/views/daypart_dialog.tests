@@ -69,3 +69,27 @@ test "there can be six dayparts" {
   add_daypart(tab, "Saturday", "Sat", "12 am", "12 am")
   expect clocks(tab).size == 7 and not tab.is_visible("Add a daypart")
 }
+
+test "the form warns before it replaces what another tab has saved since it opened" {
+  first = open_with(morning_drive())
+  second = open_tab("/")
+  for tab in [first, second] { tab.click("Edit the daypart Morning drive") }
+  first.type("End", "9 am")
+  second.type("Name", "Breakfast")
+  second.click("Save")
+  expect alerts(first) == ["Another tab has changed this daypart's name or times."]
+  first.click("Replace")
+  expect clocks(second)[1] == "Morning drive" and second.is_visible("Mon–Fri, 6 am to 9 am")
+  expect shares(second) == ["4", "3", "1"]
+}
+
+test "the form can add its daypart again when another tab removes it" {
+  first = open_with(morning_drive())
+  second = open_tab("/")
+  for tab in [first, second] { tab.click("Edit the daypart Morning drive") }
+  second.click("Remove")
+  expect alerts(first)
+    == ["Another tab has removed this daypart. Saving adds it again, as a copy of the usual hour."]
+  first.click("Save")
+  expect clocks(second)[1] == "Morning drive" and shares(first) == ["5", "3", "4"]
+}
