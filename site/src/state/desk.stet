@@ -5,7 +5,7 @@ import ../rules/clock { Trade }
 import ../rules/daypart { Letter, Times }
 import ../rules/log { Play }
 import ../rules/mix { Mix }
-import ../rules/rotation { ListSize }
+import ../rules/rotation { ListSize, hours_in_week }
 import ../rules/samples
 import ../rules/titles
 
@@ -18,6 +18,10 @@ live stored = storage.slot("mix", samples.first_mix(), on.outside_change: @histo
 pub live current = @stored.value
 pub live plays = log.of_week(@current)
 pub live rotations = @current.rotations()
+
+// The daypart that has each hour of the week.
+pub live owners: List<Size?> = List.filled_by(hours_in_week, hour => @current.daypart_at(hour))
+
 pub live lists = titles.of(@current)
 
 pub fn title_of(play: Play) -> Text { @lists[play.category][play.song] }

@@ -1,6 +1,7 @@
 // The mix's clocks, and when each one plays.
 import icons { Icon }
 import ../rules/daypart { Daypart, Letter, usual_name }
+import ../rules/rotation { hours_in_day }
 import ../state/desk
 import ../words
 import ./daypart_dialog { DaypartDialog }
@@ -22,22 +23,70 @@ pub view Dayparts() {
         <button on.click={@is_adding = true}><Icon name={icons.plus}/>"Add a daypart"</button>
       }
     </header>
-    <ul class="clocks">
-      <li>
-        <div><strong>{usual_name}</strong><small>"Any hour that no daypart covers"</small></div>
-      </li>
-      for it in desk.current.dayparts key it.letter {
-        <Row part={it} on.open={@edited = it.letter}/>
-      }
-    </ul>
-    if @is_adding { <DaypartDialog letter={none} on.close={@is_adding = false}/> }
-    if @edited is not none { <DaypartDialog letter={@edited} on.close={@edited = none}/> }
+    <div class="schedule">
+      <WeekMap/>
+      <ul class="clocks">
+        <li>
+          <Mark letter={none}/>
+          <div><strong>{usual_name}</strong><small>"Any hour that no daypart covers"</small></div>
+        </li>
+        for it in desk.current.dayparts key it.letter {
+          <Row part={it} on.open={@edited = it.letter}/>
+        }
+      </ul>
+    </div>
+    if @is_adding {
+      <DaypartDialog letter={none} on.close={@is_adding = false}/>
+    }
+    if @edited is not none {
+      <DaypartDialog letter={@edited} on.close={@edited = none}/>
+    }
   </section>
+}
+
+view WeekMap() {
+  <div class="map" role="group" aria-label="Which clock has each hour">
+    <div class="ticks" aria-hidden="true">
+      for hour in 0..hours_in_day by 6 { <span>{words.hour_name(hour)}</span> }
+    </div>
+    for day, name in words.days key day {
+      <span aria-hidden="true">{name}</span>
+      <div class="cells" role="img" aria-label="{name}: {spoken(day)}">
+        for hour in day * hours_in_day..(day + 1) * hours_in_day {
+          <Mark letter={desk.owners[hour].map(index => desk.current.dayparts[index].letter)}/>
+        }
+      </div>
+    }
+  </div>
+}
+
+// A day's clocks in words, such as "Usual hour from 12 am, Morning drive from 6 am".
+fn spoken(day: Size) -> Text {
+  var changes = List<Text>()
+  for hour in day * hours_in_day..(day + 1) * hours_in_day {
+    if changes.is_empty() or desk.owners[hour] != desk.owners[hour - 1] {
+      changes.push("{desk.current.clock_name(desk.owners[hour])} from {words.hour_name(hour)}")
+    }
+  }
+
+  changes.join(", ")
+}
+
+// A clock is told by its letter, so its color is only a help.
+view Mark(letter: Letter?) {
+  if letter is some(it) {
+    <span class="mark letter-{it.name}" aria-hidden="true">{it.name.upper_ascii()}</span>
+  } else {
+    <span class="mark" aria-hidden="true">"·"</span>
+  }
 }
 
 view Row(part: Daypart, on.open) {
   <li>
-    <div><strong class="clipped">{part.name}</strong><small>{words.times_of(part.times)}</small></div>
+    <Mark letter={part.letter}/>
+    <div>
+      <strong class="clipped">{part.name}</strong><small>{words.times_of(part.times)}</small>
+    </div>
     <button
       class="icon ghost small"
       aria-label="Edit the daypart {part.name}"
