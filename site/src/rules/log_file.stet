@@ -8,8 +8,8 @@ import ./rotation { hours_in_day }
 import ./titles
 
 pub fn to_csv(mix: Mix, look_back: LookBack) -> Text {
-  var file = csv.Writer.for_people(',', [:general, :general, :words, :words])
-  file.write_row(["Day", "Time", "Category", "Song", "Same hour as {look_back.label}"])
+  var file = csv.Writer.for_people(',', [:general, :general, :words, :words, :general, :words])
+  file.write_row(["Day", "Time", "Category", "Song", "Same hour as {look_back.label}", "Daypart"])
   (lists, rotations) = (titles.of(mix), mix.rotations())
   for play in log.of_week(mix) {
     category = mix.categories[play.category]
@@ -19,6 +19,7 @@ pub fn to_csv(mix: Mix, look_back: LookBack) -> Text {
       category.name,
       lists[play.category][play.song],
       if repeats.is_repeat(rotations[play.category], play.turn, look_back) { "yes" } else { "no" },
+      mix.clock_name(mix.daypart_at(play.hour)),
     ])
   }
 

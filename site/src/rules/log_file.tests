@@ -1,3 +1,4 @@
+import ./examples { on, with_daypart }
 import ./samples { three_way }
 
 // The song column of the file's first plays, for a list with these titles.
@@ -14,4 +15,10 @@ test "the file has the mark without which Excel garbles accents" {
 test "a title that a spreadsheet would turn into a date or a number is marked as text" {
   expect songs_written(["1-2-3", "7/11", "007", "True", "1979", "9 to 5", "Déjà Vu"])
     == ["'1-2-3", "'7/11", "'007", "'True", "1979", "9 to 5", "Déjà Vu"]
+}
+
+test "a daypart's name is marked as text too, and its hours have their own times" {
+  station = with_daypart(three_way((1, 1), (0, 1), (0, 1)), "1-2-3", on([0], 1, 2), [2, 0, 0])
+  expect csv.rows(to_csv(station, :day_before), ',')[1..=4].map(row => "{row[1]} {row[5]}")
+    == ["00:00 Usual hour", "01:00 '1-2-3", "01:30 '1-2-3", "02:00 Usual hour"]
 }

@@ -3,21 +3,29 @@ import browser
 import fields
 import icons { Icon }
 import extra/data_table
+import ../rules/log { Play }
 import ../rules/log_file
 import ../rules/repeats
-import ../rules/rotation { hours_in_day }
+import ../rules/rotation { days_in_week, hours_in_day }
 import ../state/desk
 import ../state/lens
 import ../words
 
-pub data SlotRow { slot: Size, time: Text, category: Size }
+pub data SlotRow { slot: Size }
 pub SlotRow is fields.Fields
 
 const morning_rush = 8
 
 pub view HourLog() {
   var hour: Size = morning_rush
-  live table = data_table.table(rows(@hour), row => "{row.slot}", columns())
+  live hours: List<Size> = List.filled_by(days_in_week, day => day * hours_in_day + @hour)
+  live plays = @hours.map(hour_of_week => desk.plays.filter(play => play.hour == hour_of_week))
+
+  // The days share a column of times if their clocks are alike, and otherwise each song has its
+  // own.
+  live are_alike = @hours.all(it => desk.current.clock_at(it) == desk.current.clock_at(@hour))
+  live rows = List.filled_by(@plays.map(it => it.size).max() else 0, slot => SlotRow { slot })
+  live table = data_table.table(@rows, row => "{row.slot}", columns(@are_alike))
 
   <section class="panel">
     <header>
@@ -41,40 +49,47 @@ pub view HourLog() {
       table={@table}
       label="The hour's songs"
       cards={false}
-      class="hour-log pin-first"
+      class="hour-log"
+      class.pin-first={@are_alike}
     >
+      view header(index, column) {
+        if words.days.find(column.field) is some(day) {
+          <th scope="col">
+            {column.label}<small>{desk.current.clock_name(desk.owners[@hours[day]])}</small>
+          </th>
+        } else {
+          <data_table.Header table={@table} index={index} column={column}/>
+        }
+      }
       view cell(row, field) {
         if words.days.find(field) is some(day) {
-          <Song hour={day * hours_in_day + @hour} slot={row.slot}/>
-        } else {
-          <SlotTime row={row}/>
+          if @plays[day].get(row.slot) is some(play) {
+            if not @are_alike { <small class="start"><StartTime play={play}/></small> }
+            <Song play={play}/>
+          }
+        } else if @plays[0].get(row.slot) is some(play) {
+          <StartTime play={play}/>
         }
       }
     </data_table.Table>
   </section>
 }
 
-fn columns() -> List<data_table.Column> {
+fn columns(has_times: Bool) -> List<data_table.Column> {
   var all = words.days.map(day => data_table.column(day, day, has_data: false))
-  all.insert(0, data_table.column("time", "Time", sortable: false))
-  all
-}
+  if has_times {
+    all.insert(0, data_table.column("time", "Time", has_data: false))
+  }
 
-fn rows(hour: Size) -> List<SlotRow> {
-  order = desk.current.usual.running_order()
-  List.filled_by(order.size, slot => SlotRow {
-    slot,
-    time: words.time_name(hour, desk.current.usual.start_minute(slot)),
-    category: order[slot],
-  })
+  all
 }
 
 fn download() {
   Files.download(File([log_file.to_csv(desk.current, lens.look_back)], "week.csv"))
 }
 
-view SlotTime(row: SlotRow) {
-  category = desk.current.categories.get(row.category) else return
+view StartTime(play: Play) {
+  category = desk.current.categories.get(play.category) else return
 
   <span
     class="dot color-{category.color.name}"
@@ -82,11 +97,10 @@ view SlotTime(row: SlotRow) {
     aria-label={category.name}
     data-tip={category.name}
   ></span>
-  " {row.time}"
+  " {words.time_name(play.hour, play.minute)}"
 }
 
-view Song(hour: Size, slot: Size) {
-  play = desk.plays.get(hour * desk.current.usual.slots + slot) else return
+view Song(play: Play) {
   title = desk.title_of(play)
 
   if repeats.is_repeat(desk.rotations[play.category], play.turn, lens.look_back) {

@@ -1,5 +1,6 @@
 import test_tabs { BrowserTab, css, open_tab }
-import ../steps { set_songs, trade }
+import ../rules/examples { morning_drive }
+import ../steps { add_daypart, open_with, set_songs, trade }
 
 with test_tabs
 
@@ -38,9 +39,9 @@ test "the download has every play of the week" {
   text = tab.downloads()[0].text()
   lines = text.trim().lines()
   expect lines.size == 1 + 168 * 12
-  expect lines[3] == "Mon,00:10,Hits,Lonely Moon,no"
-  expect lines[1 + 32 * 12] == "Tue,08:00,Hits,Paper Satellites,yes"
-  expect lines.count(line => line.ends_with(",yes")) == 720
+  expect lines[3] == "Mon,00:10,Hits,Lonely Moon,no,Usual hour"
+  expect lines[1 + 32 * 12] == "Tue,08:00,Hits,Paper Satellites,yes,Usual hour"
+  expect lines.count(line => line.ends_with(",yes,Usual hour")) == 720
 }
 
 test "the marks and the download go by the look back that's chosen" {
@@ -52,7 +53,7 @@ test "the marks and the download go by the look back that's chosen" {
   expect tab.count(css(".hour-log mark")) == 5 * 6 + 4 * 5
   tab.click("Download the week")
   text = tab.downloads()[0].text()
-  expect text.lines().count(line => line.ends_with(",yes")) == 24 * (5 * 6 + 4 * 5)
+  expect text.lines().count(line => line.ends_with(",yes,Usual hour")) == 24 * (5 * 6 + 4 * 5)
 }
 
 test "a real title that's also a made-up one plays once in the hour, on the page and in the file" {
@@ -67,6 +68,45 @@ test "a real title that's also a made-up one plays once in the hour, on the page
 
   tab.click("Download the week")
   text = tab.downloads()[0].text()
-  expect text.lines()[97..99]
-    == ["Mon,08:00,Hits,Paper Satellites (2),no", "Mon,08:05,Oldies,Paper Satellites,no"]
+  expect text.lines()[97..99] == [
+    "Mon,08:00,Hits,Paper Satellites (2),no,Usual hour",
+    "Mon,08:05,Oldies,Paper Satellites,no,Usual hour",
+  ]
+}
+
+fn clock_names(tab: BrowserTab) -> List<Text> { tab.texts(css(".hour-log th small")) }
+
+fn starts(tab: BrowserTab, day: Int) -> List<Text> {
+  tab.texts(css(".hour-log td:nth-child({day + 1}) .start"))
+}
+
+test "each day has its clock's name, and its own times" {
+  tab = open_with(morning_drive())
+  tab.type("Hour", "6 am")
+  expect clock_names(tab)
+    == List<Text>.filled(5, "Morning drive") + List<Text>.filled(2, "Usual hour")
+  expect starts(tab, 0) == [0, 7, 15, 22, 30, 37, 45, 52].map(it => "6:{it.zero_pad(2)} am")
+  expect starts(tab, 5) == List.filled_by(12, slot => "6:{(slot * 5).zero_pad(2)} am")
+  expect row(tab, 9)[..5] == List.filled(5, "")
+
+  // Sunday's five hits are Saturday's, since the usual hours between them fit the list.
+  expect tab.count(css(".hour-log td:nth-child(1) .color-violet")) == 4
+  expect tab.count(css(".hour-log td:nth-child(6) .color-violet")) == 5
+  expect tab.count(css(".hour-log td:nth-child(7) mark")) == 5
+
+  tab.type("Hour", "10 am")
+  expect clock_names(tab) == List.filled(7, "Usual hour") and row(tab, 12)[0] == "10:55 am"
+}
+
+test "the download's last column names each play's clock" {
+  tab = open_tab("/")
+  add_daypart(tab, "Morning drive", "Mon Tue Wed Thu Fri", "6 am", "10 am")
+  tab.click("Download the week")
+  text = tab.downloads()[0].text()
+  lines = text.trim().lines()
+  expect lines.size == 1 + 2016 and lines[0].ends_with(",Same hour as the day before,Daypart")
+  names = ["Mon,06:00", "Mon,09:55", "Mon,10:00", "Sat,06:00"].filter_map(
+    start => (try lines.first_where(line => line.starts_with(start))).cut_last(',').1
+  )
+  expect names == ["Morning drive", "Morning drive", "Usual hour", "Usual hour"]
 }
