@@ -119,6 +119,48 @@ proof fn each_day_counts_once(hours: [Size], hour: Size) {
   if hours.size > 0 { each_day_counts_once(hours[..hours.size - 1], hour) }
 }
 
+// Whether these two plays are of one song on the category's list.
+spec fn is_return(plays: [Play], category: Size, first: Size, again: Size) -> Bool {
+  plays[first].category == category
+    and plays[again].category == category
+    and plays[first].song == plays[again].song
+}
+
+// The fewest minutes between two plays of one song, or none if no song plays twice.
+pub fn soonest_return(plays: [Play], category: Size) -> Int? {
+  claim if result is some(minutes) {
+    any again in 0..plays.size {
+      any first in 0..again {
+        is_return(plays, category, first, again)
+          and plays[again].start() - plays[first].start() == minutes
+      }
+    }
+  }
+
+  claim if log.is_in_time_order(plays) {
+    every again in 0..plays.size {
+      every first in 0..again {
+        if is_return(plays, category, first, again) {
+          result is some(minutes) and minutes <= plays[again].start() - plays[first].start()
+        }
+      }
+    }
+  }
+
+  var latest = Map<Size, Size>(), soonest: Int? = none
+  for at, play in plays {
+    if play.category != category { continue }
+    if latest.get(play.song) is some(before) {
+      wait = play.start() - plays[before].start()
+      soonest = min(wait, soonest else wait)
+    }
+
+    latest[play.song] = at
+  }
+
+  soonest
+}
+
 // How many songs land at some hour on every day of the week.
 pub fn stuck_songs(rotation: Rotation) -> Size {
   claim result == range_list(0, rotation.songs).count(song => is_stuck(rotation, song))

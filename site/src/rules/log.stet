@@ -5,6 +5,15 @@ import ./rotation { Rotation, hours_in_week }
 // `hour` counts from the start of the week, and `slot` and `minute` from the start of that hour.
 pub data Play { hour: Size, slot: Size, minute: Size, category: Size, turn: Size, song: Size }
 
+// The minute of the week in which it starts.
+pub fn Play.start(self) -> Int { @hour * 60 + @minute }
+
+pub spec fn is_in_time_order(plays: [Play]) -> Bool {
+  every at, play in plays {
+    every earlier in 0..at { plays[earlier].start() < play.start() }
+  }
+}
+
 pub spec fn turns_taken(plays: [Play], category: Size) -> Int {
   plays.count(play => play.category == category)
 }
@@ -45,6 +54,7 @@ pub fn of_week(mix: Mix) -> List<Play> {
     is_on_its_clock(mix, play) and at == slots_before(mix, play.hour) + play.slot
   }
 
+  claim is_in_time_order(result)
   claim is_in_rotation(mix, result)
   claim every play in result { is_in_its_hour(mix, play) }
   claim every index in 0..mix.categories.size {

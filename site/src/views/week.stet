@@ -12,6 +12,8 @@ import ./week_chart { WeekChart }
 
 pub view Week() {
   live indexes: List<Size> = List.filled_by(desk.current.categories.size, index => index)
+  live soonest =
+    airplay.soonest_return(desk.plays, desk.selected).map(words.span) else "none this week"
 
   <section class="panel color-{desk.category.color.name}" aria-label="The week">
     <header>
@@ -35,6 +37,7 @@ pub view Week() {
       <hgroup class="verdict" aria-live="polite">
         <h2>{verdict(desk.rotation, lens.look_back)}</h2>
         <p>{reason(desk.rotation)}</p>
+        <p class="soonest">"Soonest return: " <strong>{@soonest}</strong></p>
       </hgroup>
       <WeekChart name={desk.category.name} rotation={desk.rotation} titles={desk.list}/>
       <Follow/>

@@ -1,5 +1,6 @@
 import test_tabs { BrowserTab, css, open_tab }
-import ../steps { set_songs, style_of, trade }
+import ../rules/examples { countdown, overnight }
+import ../steps { add_daypart, open_with, set_songs, shares, style_of, trade, turnovers }
 
 with test_tabs
 
@@ -17,6 +18,7 @@ test "the first screen exposes hits that are stuck at the same hours" {
   expect tab.texts(css(".verdict > *")) == [
     "Every song lands at the same hour every day",
     "With 20 songs and 5 slots an hour, the list comes around every 4 h. That fits a day exactly, so each day is a copy of Monday.",
+    "Soonest return: 4 h",
   ]
   expect tab.count(css(".play")) == 840 and tab.count(css(".play.repeat")) == 720
   expect tab.count(bar(0, 23, 4, ".repeat")) == 0 and tab.count(bar(1, 0, 0, ".repeat")) == 1
@@ -29,6 +31,7 @@ test "one more hit sets them moving" {
   expect tab.texts(css(".verdict > *")) == [
     "No song plays in the same hour as the day before",
     "With 21 songs and 5 slots an hour, the list comes around every 4 h 12 min.",
+    "Soonest return: 4 h 10 min",
   ]
   expect tab.count(css(".play.repeat")) == 0 and tab.count(css("[role=tab] .badge")) == 0
 
@@ -106,4 +109,60 @@ test "the story tells a song that roams from one that keeps many hours" {
   set_songs(tab, "Hits", "10")
   expect tab.texts(css(".story"))
     == ["Plays 84 times, in 12 of the day's 24 hours. It's in 12 of them every day."]
+}
+
+fn soonest(tab: BrowserTab) -> Text { tab.texts(css(".soonest strong"))[0] }
+
+test "the soonest return is the chosen category's, by the log's minutes" {
+  tab = open_tab("/")
+  add_daypart(tab, "Morning drive", "Mon Tue Wed Thu Fri", "6 am", "10 am")
+  expect soonest(tab) == "4 h"
+  tab.click(css("[role=tab]", text: "New songs"))
+  expect soonest(tab) == "8 h 15 min"
+}
+
+test "the soonest return shows a tight spot that the average hides" {
+  tab = open_with(countdown())
+  expect turnovers(tab)[0] == "3 h 34 min" and soonest(tab) == "2 h"
+  expect tab.count(css(".play.repeat")) == 790
+  expect tab.texts(css(".offer > :is(strong, span)")) == [
+    "Use 25 songs", "Repeats: 790 → 10", "Use 22 songs", "Repeats: 790 → 42", "Use 19 songs",
+    "Repeats: 790 → 58",
+  ]
+}
+
+test "the chart has each hour's real plays" {
+  tab = open_with(overnight())
+  expect tab.count(css(".play")) == 595 and tab.count(css(".play.repeat")) == 0
+  expect tab.count(bar(0, 4, 0)) == 0 and tab.count(bar(0, 22, 0)) == 0
+  expect tab.attribute(bar(0, 5, 0), "data-tip") == "Paper Satellites · Mon 5 am"
+  expect style_of(tab, bar(0, 21, 4)) == "--place:0.2"
+    and style_of(tab, bar(1, 5, 0)) == "--place:0.25"
+  expect turnovers(tab)[0] == "5 h 39 min" and soonest(tab) == "4 h"
+}
+
+test "a category that plays only in a daypart is on the air until that goes" {
+  tab = open_tab("/")
+  tab.click("Add a category")
+  tab.type("Name", "Dance")
+  tab.click("Save")
+  add_daypart(tab, "Party", "Sat", "8 pm", "12 am")
+  for _ in 0..4 {
+    trade(tab, "More slots for Dance", "Take a slot from Oldies")
+  }
+
+  expect tab.count(css(".play")) == 16 and turnovers(tab)[3] == "13 d 14 h"
+  expect soonest(tab) == "none this week" and headline(tab) != "This list is off the air"
+
+  tab.click("Edit Dance")
+  tab.click("Remove, and give its slots to New songs")
+  expect shares(tab) == ["5", "7", "0"]
+  tab.type("Clock", "Usual hour")
+  expect shares(tab) == ["5", "3", "4"]
+
+  tab.click("Undo")
+  tab.click("Edit the daypart Party")
+  tab.click("Remove")
+  tab.click(css("[role=tab]", text: "Dance"))
+  expect turnovers(tab)[3] == "off air" and headline(tab) == "This list is off the air"
 }
