@@ -74,3 +74,7 @@ pub fn times_of(times: Times) -> Text {
   next_day = if times.to <= times.from { " the next day" } else { "" }
   "{days_of(week.filter(day => times.days[day]))}, {hours}{next_day}"
 }
+
+pub fn usual_times(is_played: Bool) -> Text {
+  if is_played { "Any hour that no daypart covers" } else { "Never plays, since dayparts cover the week" }
+}

@@ -66,6 +66,30 @@ pub spec fn Rotation.has_turn(self, song: Int, hour: Int) -> Bool {
   any turn in 0..@turns_in_week() { @hour_of(turn) == hour and @song_at(turn) == song }
 }
 
+// The list's slots an hour, if they're the same all week.
+pub fn Rotation.steady_slots(self) -> Size? {
+  claim every slots: Size {
+    (result == slots) == every hour in 0..168 { @slots_in(hour) == slots }
+  }
+
+  for hour in 1..hours_in_week {
+    if @slots_in(hour) != @slots_in(0) { return none }
+  }
+
+  @slots_in(0)
+}
+
+// Whether every hour has as many turns as on Monday, and starts with the same song.
+pub fn Rotation.copies_monday(self) -> Bool {
+  for hour in hours_in_day..hours_in_week {
+    monday = hour % hours_in_day
+    if @slots_in(hour) != @slots_in(monday) { return false }
+    if @song_at(@turns_before(hour)) != @song_at(@turns_before(monday)) { return false }
+  }
+
+  true
+}
+
 // The week's average wait for a song to come back, to the nearest minute. It's none for a list that
 // never plays.
 pub fn Rotation.turnover_minutes(self) -> Int? {

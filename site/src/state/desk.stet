@@ -21,6 +21,7 @@ pub live rotations = @current.rotations()
 
 // The daypart that has each hour of the week.
 pub live owners: List<Size?> = List.filled_by(hours_in_week, hour => @current.daypart_at(hour))
+pub live plays_usual_hour = @owners.has(none)
 
 pub live lists = titles.of(@current)
 

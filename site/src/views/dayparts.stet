@@ -28,7 +28,7 @@ pub view Dayparts() {
       <ul class="clocks">
         <li>
           <Mark letter={none}/>
-          <div><strong>{usual_name}</strong><small>"Any hour that no daypart covers"</small></div>
+          <div><strong>{usual_name}</strong><small>{words.usual_times(desk.plays_usual_hour)}</small></div>
         </li>
         for it in desk.current.dayparts key it.letter {
           <Row part={it} on.open={@edited = it.letter}/>

@@ -22,3 +22,4 @@ ul { display: grid; grid-template-columns: minmax(0, 1fr); gap: 0.5rem; margin: 
 .turnover { color: var(--tone) }
 
 label.picker select { flex: 1; width: 0; text-overflow: ellipsis }
+.clock-times { margin-top: -0.5rem; color: var(--muted-foreground); text-align: end }

@@ -44,6 +44,10 @@ pub view Mixer() {
 
 view ClockPicker() {
   live chosen: Text = desk.shown_letter?.name else "usual"
+  live times = match desk.shown_daypart {
+    some(index) => words.times_of(desk.current.dayparts[index].times)
+    none => words.usual_times(desk.plays_usual_hour)
+  }
 
   <label class="inline picker">
     "Clock"
@@ -54,6 +58,7 @@ view ClockPicker() {
       }
     </select>
   </label>
+  <small class="clock-times">{@times}</small>
 }
 
 view Strip(category: Category, on.open) {

@@ -1,5 +1,6 @@
 import test_tabs { css, open_tab }
-import ../steps { set_songs, style_of, trade }
+import ../rules/examples { morning_drive }
+import ../steps { open_with, set_songs, style_of, trade }
 
 with test_tabs
 
@@ -69,4 +70,21 @@ test "the page says why, when the only size with a lower count would make the li
   tab.store(:local, "mix", `{"slots":18,"categories":[` + jazz + `]}`)
   expect tab.texts(css(".no-offer"))
     == ["The sizes that lower this count would leave more songs at the same hour every day."]
+}
+
+test "the sizes are judged over the week with its dayparts" {
+  tab = open_with(morning_drive())
+  expect tab.texts(css(".offer > :is(strong, span)"))
+    == ["Use 22 songs", "Repeats: 286 → 0", "Use 25 songs", "Repeats: 286 → 0"]
+  counts = tab.texts(css(".bars .count"))
+  expect [counts[3], counts[5], counts[6]] == ["0", "286", "0"]
+
+  // Sizes 18 and 21 are withheld, since they'd raise this count.
+  tab.type("Flag the same hour as", "any earlier day")
+  others = tab.texts(css(".bars .count")).filter_map(count => count.to_int())
+  expect others[5] == 340 and others[3] > 340 and others[6] > 340
+
+  tab.type("Flag the same hour as", "the day before")
+  tab.click(css(".offer strong", text: "Use 22 songs"))
+  expect tab.count(css(".play")) == 820 and tab.count(css(".play.repeat")) == 0
 }

@@ -2,7 +2,7 @@
 import widgets/tabs
 import ../rules/airplay
 import ../rules/repeats { LookBack }
-import ../rules/rotation { Rotation, hours_in_day }
+import ../rules/rotation { Rotation }
 import ../state/desk
 import ../state/lens
 import ../words
@@ -73,13 +73,25 @@ fn verdict(rotation: Rotation, look_back: LookBack) -> Text {
 }
 
 fn reason(rotation: Rotation) -> Text {
-  if rotation.turns_in_week() == 0 { return "Give it a slot in the hour to see its week." }
-  sizes = "{rotation.songs.with_noun("song", "songs")} and {rotation.slots_in(0).with_noun("slot", "slots")}"
-  pace = "With {sizes} an hour, the list comes around every {words.turnover(rotation)}."
-  fits_the_day = rotation.turns_before(hours_in_day) % rotation.songs == 0
-  if fits_the_day {
+  if rotation.turns_in_week() == 0 { return how_to_air() }
+  songs = rotation.songs.with_noun("song", "songs")
+  comes_around = "the list comes around every {words.turnover(rotation)}"
+  pace = if rotation.steady_slots() is some(slots) {
+    "With {songs} and {slots.with_noun("slot", "slots")} an hour, {comes_around}."
+  } else {
+    plays = rotation.turns_in_week().with_noun("play", "plays")
+    "With {songs} and {plays} a week, {comes_around} on average."
+  }
+
+  if rotation.copies_monday() {
     "{pace} That fits a day exactly, so each day is a copy of Monday."
   } else {
     pace
   }
+}
+
+fn how_to_air() -> Text {
+  if desk.current.dayparts.is_empty() { return "Give it a slot in the hour to see its week." }
+  if desk.plays_usual_hour { return "Give it a slot in any clock to see its week." }
+  "The usual hour never plays, so give it a slot in a daypart to see its week."
 }

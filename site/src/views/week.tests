@@ -1,5 +1,6 @@
 import test_tabs { BrowserTab, css, open_tab }
-import ../rules/examples { countdown, overnight }
+import ../rules/examples { always_on, countdown, morning_drive, on, overnight, with_daypart }
+import ../rules/samples
 import ../steps { add_daypart, open_with, set_songs, shares, style_of, trade, turnovers }
 
 with test_tabs
@@ -165,4 +166,44 @@ test "a category that plays only in a daypart is on the air until that goes" {
   tab.click("Remove")
   tab.click(css("[role=tab]", text: "Dance"))
   expect turnovers(tab)[3] == "off air" and headline(tab) == "This list is off the air"
+}
+
+fn explanation(tab: BrowserTab) -> Text { tab.texts(css(".verdict p"))[0] }
+
+test "a list whose slots vary is explained by its plays a week" {
+  tab = open_with(morning_drive())
+  expect headline(tab) == "286 of 820 plays are in the same hour as the day before"
+  expect explanation(tab)
+    == "With 20 songs and 820 plays a week, the list comes around every 4 h 6 min on average."
+  tab.click(css("[role=tab]", text: "New songs"))
+  expect explanation(tab)
+    == "With 25 songs and 3 slots an hour, the list comes around every 8 h 20 min."
+}
+
+test "the days are said to copy Monday only if they all do" {
+  tab = open_with(overnight())
+  set_songs(tab, "Hits", "17")
+  expect headline(tab) == "Every song lands at the same hour every day"
+  expect tab.count(css(".play.repeat")) == 510
+  expect explanation(tab)
+    == "With 17 songs and 595 plays a week, the list comes around every 4 h 48 min on average. That fits a day exactly, so each day is a copy of Monday."
+
+  // Sunday has 20 more hits than the other days, so the list still fits every day.
+  other = open_with(with_daypart(samples.first_mix(), "Chart", on([6], 12, 16), [10, 2, 0]))
+  expect explanation(other)
+    == "With 20 songs and 860 plays a week, the list comes around every 3 h 54 min on average."
+}
+
+test "slots in a usual hour that never plays leave a list off the air, and the page says why" {
+  tab = open_with(always_on())
+  expect shares(tab) == ["5", "3", "4"] and turnovers(tab)[..2] == ["off air", "3 h 8 min"]
+  expect headline(tab) == "This list is off the air" and tab.count(css(".offer")) == 0
+  expect explanation(tab)
+    == "The usual hour never plays, so give it a slot in a daypart to see its week."
+  expect tab.texts(css(".clock-times, .clocks li:first-child small"))
+    == List.filled(2, "Never plays, since dayparts cover the week")
+
+  tab.click(css("[role=tab]", text: "New songs"))
+  expect explanation(tab)
+    == "With 25 songs and 8 slots an hour, the list comes around every 3 h 8 min."
 }
