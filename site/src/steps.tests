@@ -40,6 +40,17 @@ pub fn shares(tab: BrowserTab) -> List<Text> { tab.texts(css(".strip output")) }
 
 pub fn turnovers(tab: BrowserTab) -> List<Text> { tab.texts(css(".turnover")) }
 
+// The page has the mix that `examples.morning_drive` makes.
+pub fn expect_morning_drive(tab: BrowserTab) {
+  expect clocks(tab) == ["Usual hour", "Morning drive"] and tab.is_visible("Mon–Fri, 6 am to 10 am")
+  expect tab.texts(css(".percent")) == ["27%", "14%", "58%", "29%"]
+  expect tab.count(css(".discs .disc")) == 75 and tab.count(css(".play.repeat")) == 286
+  tab.type("Clock", "Morning drive")
+  expect shares(tab) == ["4", "3", "1"]
+  tab.type("Clock", "Usual hour")
+  expect shares(tab) == ["5", "3", "4"]
+}
+
 // An element's one inline style, without the spacing that a browser may add.
 pub fn style_of(tab: BrowserTab, target: Str) -> Text {
   (tab.attribute(target, "style") else "").replace(" ", "").replace(";", "")

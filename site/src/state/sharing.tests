@@ -1,5 +1,6 @@
 import test_tabs { open_tab }
-import ../steps { shares, trade }
+import ../rules/examples { morning_drive }
+import ../steps { expect_morning_drive, open_with, shares, trade }
 
 with test_tabs
 
@@ -29,4 +30,14 @@ test "a link that's cut short says so" {
   tab = open_tab(link_to_a_changed_mix().first_bytes(62))
   expect tab.is_visible("The mix in this link can't be read. It may have been cut short.")
   expect shares(tab) == ["5", "3", "4"]
+}
+
+test "a link brings the dayparts to a fresh browser" {
+  sender = open_with(morning_drive())
+  sender.click("Copy link")
+  copied = sender.copied() else panic("nothing was copied")
+  tab = open_tab("/#{copied.cut('#').1 else panic("the link has no mix")}", browser: "fresh")
+  expect steps.clocks(tab) == ["Usual hour"]
+  tab.click("Open it")
+  expect_morning_drive(tab)
 }

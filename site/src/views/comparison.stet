@@ -93,10 +93,11 @@ pub view Comparison() {
 
 view MixName(row: Score) {
   shown = row.mix() else return
+  when = if shown.dayparts.is_empty() { "an hour" } else { "in the usual hour" }
   summary = List
     .filled_by(shown.categories.size, index => {
       it = shown.categories[index]
-      "{it.name}: {shown.usual.shares[index]} an hour, from a list of {it.songs}."
+      "{it.name}: {shown.usual.shares[index]} {when}, from a list of {it.songs}."
     })
     .join(" ")
 
@@ -109,6 +110,11 @@ view MixName(row: Score) {
         <span class="color-{category.color.name}" style.flex-grow={share}>"{share}"</span>
       }
     </div>
+    if not shown.dayparts.is_empty() {
+      <small class="muted">
+        "Usual hour, and {shown.dayparts.size.with_noun("daypart", "dayparts")}"
+      </small>
+    }
   </div>
 }
 

@@ -1,6 +1,7 @@
 // The percentages here were worked out apart from this program, by playing the week from queues.
 import test_tabs { BrowserTab, css, open_tab, role, wait }
-import ../steps { shares }
+import ../rules/examples { morning_drive }
+import ../steps { expect_morning_drive, open_with, shares }
 
 with test_tabs
 
@@ -103,4 +104,34 @@ test "a saved mix's categories and list sizes can be read with the keyboard" {
   expect tab.texts(role(:tooltip)) == [
     "Hits: 3 an hour, from a list of 19. New songs: 1 an hour, from a list of 11. Oldies: 8 an hour, from a list of 450.",
   ]
+}
+
+test "a saved mix keeps its dayparts, and its row counts them" {
+  tab = open_with(morning_drive())
+  save_as(tab, "Mornings")
+  tab.click("Edit the daypart Morning drive")
+  tab.click("Remove")
+  expect figures(tab)[0] == "720 39% 55% 59% 29%" and figures(tab)[4] == "286 27% 14% 58% 29%"
+  expect tab.texts(css(".scores .mix small")) == ["Usual hour, and 1 daypart"]
+  expect tab.texts(css(".scores tr:nth-child(5) .shares span")) == ["5", "3", "4"]
+  expect tab.attribute(css(".scores tr:nth-child(5) .shares"), "data-tip")
+      ?.starts_with("Hits: 5 in the usual hour, from a list of 20.")
+    == true
+
+  tab.click(each("Undo", "Open Mornings"))
+  expect_morning_drive(tab)
+  tab.reload()
+  expect_morning_drive(tab)
+}
+
+test "a mix that was saved before there were dayparts has none, and the same figures" {
+  tab = open_with(morning_drive())
+  tab.store(
+    :local,
+    "saved mixes",
+    `{"mixes":[{"name":"Old","mix":{"slots":12,"categories":[{"name":"Hits","color":"violet","slots":7,"songs":23,"titles":[]},{"name":"New songs","color":"teal","slots":3,"songs":17,"titles":[]},{"name":"Oldies","color":"gold","slots":2,"songs":110,"titles":[]}]}}]}`,
+  )
+  tab.click("Open Old")
+  expect figures(tab) == List.filled(2, "0 41% 33% 75% 33%") and shares(tab) == ["7", "3", "2"]
+  expect tab.count(css(".scores .mix small")) == 0 and steps.clocks(tab) == ["Usual hour"]
 }
