@@ -1,5 +1,6 @@
 import json
 import test_tabs { css, open_tab }
+import ./rules/examples { on, with_daypart }
 import ./rules/mix { Color, Mix, Written, WrittenCategory }
 import ./rules/samples
 import ./steps { shares, trade, turnovers }
@@ -120,6 +121,35 @@ test "the largest mix fits a phone, a tablet and a laptop" {
     tab.resize(width, 800)
     expect not tab.overflows_horizontally(css("html"))
     expect not tab.overflows_horizontally(css(".console"))
+  }
+}
+
+// Six dayparts of twenty slots and fewer, with long names.
+fn most_dayparts() -> Mix {
+  var mix = largest_mix()
+  for day in 0..6 {
+    name = "Supercalifragilisticexpialidocious{day} and the rest of the morning team's show"
+    mix = with_daypart(mix, name, on([day], 8 - day, 9 + 3 * day % 15), [
+      15 - 2 * day,
+      1,
+      1,
+      1,
+      1,
+      1,
+    ])
+  }
+
+  mix
+}
+
+test "the most dayparts fit a phone, a tablet and a laptop" {
+  set_time_limit(120s)
+  tab = open_tab("/")
+  tab.store(:local, "mix", json.encode(most_dayparts()))
+  tab.type("Clock", most_dayparts().dayparts[5].name)
+  for width in [360, 768, 1024, 1440] {
+    tab.resize(width, 800)
+    for part in ["html", ".console", ".map"] { expect not tab.overflows_horizontally(css(part)) }
   }
 }
 

@@ -24,8 +24,9 @@ pub fn turnover(rotation: Rotation) -> Text {
 
 pub const days: List<Text> = ["Mon", "Tue", "Wed", "Thu", "Fri", "Sat", "Sun"]
 
-const full_days: List<Text> =
-  ["Monday", "Tuesday", "Wednesday", "Thursday", "Friday", "Saturday", "Sunday"]
+const full_days: List<Text> = [
+  "Monday", "Tuesday", "Wednesday", "Thursday", "Friday", "Saturday", "Sunday",
+]
 
 // An hour of the week, such as "Friday 9 am".
 pub fn day_and_hour(hour: Int) -> Text { "{full_days[hour / hours_in_day]} {hour_name(hour)}" }
@@ -76,5 +77,9 @@ pub fn times_of(times: Times) -> Text {
 }
 
 pub fn usual_times(is_played: Bool) -> Text {
-  if is_played { "Any hour that no daypart covers" } else { "Never plays, since dayparts cover the week" }
+  if is_played {
+    "Any hour that no daypart covers"
+  } else {
+    "Never plays, since dayparts cover the week"
+  }
 }

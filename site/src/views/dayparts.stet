@@ -28,7 +28,9 @@ pub view Dayparts() {
       <ul class="clocks">
         <li>
           <Mark letter={none}/>
-          <div><strong>{usual_name}</strong><small>{words.usual_times(desk.plays_usual_hour)}</small></div>
+          <div>
+            <strong>{usual_name}</strong><small>{words.usual_times(desk.plays_usual_hour)}</small>
+          </div>
         </li>
         for it in desk.current.dayparts key it.letter {
           <Row part={it} on.open={@edited = it.letter}/>
@@ -85,7 +87,7 @@ view Row(part: Daypart, on.open) {
   <li>
     <Mark letter={part.letter}/>
     <div>
-      <strong class="clipped">{part.name}</strong><small>{words.times_of(part.times)}</small>
+      <strong>{part.name}</strong><small>{words.times_of(part.times)}</small>
     </div>
     <button
       class="icon ghost small"

@@ -1,4 +1,5 @@
-// Buttons that move one slot in the clock that's in view. Each opens a menu of who else it would affect, and how.
+// Buttons that move one slot in the clock that's in view. Each opens a menu of who else it would
+// affect, and how.
 import icons { Icon }
 import widgets/menus
 import ../rules/clock { Trade }
