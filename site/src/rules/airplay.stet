@@ -126,29 +126,46 @@ spec fn is_return(plays: [Play], category: Size, first: Size, again: Size) -> Bo
     and plays[first].song == plays[again].song
 }
 
+spec fn is_a_wait(plays: [Play], category: Size, minutes: Int) -> Bool {
+  any again in 0..plays.size {
+    any first in 0..again {
+      is_return(plays, category, first, again)
+        and plays[again].start() - plays[first].start() == minutes
+    }
+  }
+}
+
+// No song that returns before `end` has waited less than this.
+spec fn is_within_each_wait(plays: [Play], category: Size, wait: Int?, end: Int) -> Bool {
+  every again in 0..end {
+    every first in 0..again {
+      if is_return(plays, category, first, again) {
+        wait is some(minutes) and minutes <= plays[again].start() - plays[first].start()
+      }
+    }
+  }
+}
+
 // The fewest minutes between two plays of one song, or none if no song plays twice.
 pub fn soonest_return(plays: [Play], category: Size) -> Int? {
-  claim if result is some(minutes) {
-    any again in 0..plays.size {
-      any first in 0..again {
-        is_return(plays, category, first, again)
-          and plays[again].start() - plays[first].start() == minutes
-      }
-    }
-  }
-
-  claim if log.is_in_time_order(plays) {
-    every again in 0..plays.size {
-      every first in 0..again {
-        if is_return(plays, category, first, again) {
-          result is some(minutes) and minutes <= plays[again].start() - plays[first].start()
-        }
-      }
-    }
-  }
+  claim if result is some(minutes) { is_a_wait(plays, category, minutes) }
+  claim if log.is_in_time_order(plays) { is_within_each_wait(plays, category, result, plays.size) }
 
   var latest = Map<Size, Size>(), soonest: Int? = none
   for at, play in plays {
+    invariant every song, last in latest {
+      last < at and plays[last].category == category and plays[last].song == song
+    }
+
+    invariant every earlier in 0..at {
+      if plays[earlier].category == category {
+        latest.get(plays[earlier].song) is some(last) and earlier <= last
+      }
+    }
+
+    invariant if soonest is some(minutes) { is_a_wait(plays, category, minutes) }
+    invariant if log.is_in_time_order(plays) { is_within_each_wait(plays, category, soonest, at) }
+
     if play.category != category { continue }
     if latest.get(play.song) is some(before) {
       wait = play.start() - plays[before].start()
@@ -167,9 +184,12 @@ pub fn stuck_songs(rotation: Rotation) -> Size {
 
   var stuck: Size = 0
   for song, airplay in by_song(rotation, :day_before) {
+    invariant stuck == range_list(0, song).count(earlier => is_stuck(rotation, earlier))
+
     daily = airplay.daily_hours()
     prove every hour in 0..24 { daily.has(hour) == has_turn_daily(rotation, song, hour) }
     prove daily.is_empty() or (daily.has(daily[0]) and has_turn_daily(rotation, song, daily[0]))
+    prove is_stuck(rotation, song) == not daily.is_empty()
     if not daily.is_empty() { stuck += 1 }
   }
 
@@ -177,6 +197,7 @@ pub fn stuck_songs(rotation: Rotation) -> Size {
 }
 
 spec fn is_stuck(rotation: Rotation, song: Int) -> Bool {
+  opaque
   any hour in 0..24 { has_turn_daily(rotation, song, hour) }
 }
 
@@ -236,4 +257,10 @@ pub proof fn stuck_songs_are_the_logs(mix: Mix, plays: [Play], category: Size) {
       log.has_play_for_each_turn(plays, category, rotation, song, hour)
     }
   }
+
+  count_same(
+    range_list(0, rotation.songs),
+    song => is_stuck(rotation, song),
+    song => any hour in 0..24 { lands_daily(plays, category, song, hour) },
+  )
 }

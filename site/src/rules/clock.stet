@@ -118,6 +118,7 @@ spec fn owed_to(owner: Size, owed: [Due]) -> Int {
 // Returns the category of each of the hour's slots. The largest shares are dealt last, so they're
 // the most evenly spaced.
 pub fn Clock.running_order(self) -> List<Size> {
+  claim never panics
   claim result.size == @slots
   claim every owner in result { owner < @shares.size }
   claim every index, share in @shares { result.count_of(index) == share }
@@ -147,6 +148,8 @@ pub fn Clock.running_order(self) -> List<Size> {
 
 // Adds a category's slots at even gaps among those that are there.
 fn spread_into(edit order: List<Size>, owner: Size, share: Share) {
+  proved require order.size + share <= max_slots
+  claim never panics
   claim order.size == old order.size + share
   claim every other in order { other == owner or (old order).has(other) }
   claim every other: Size {

@@ -1,4 +1,5 @@
 // The log has every song that the station plays in the week, in order.
+import ./clock { Clock }
 import ./mix { Mix }
 import ./rotation { Rotation, hours_in_week }
 
@@ -30,6 +31,7 @@ spec fn is_in_rotation(mix: Mix, plays: [Play]) -> Bool {
 // The chart and the suggestions work from a Rotation alone, which says in which hour each turn
 // comes. This says that the log agrees.
 spec fn is_in_its_hour(mix: Mix, play: Play) -> Bool {
+  if play.category >= mix.categories.size or play.hour >= 168 { return false }
   rotation = mix.rotation(play.category)
   rotation.turns_before(play.hour) <= play.turn < rotation.turns_before(play.hour + 1)
 }
@@ -62,15 +64,66 @@ pub fn of_week(mix: Mix) -> List<Play> {
   }
 
   rotations = mix.rotations()
-  var turns: List<Size> = List.filled(mix.categories.size, 0), plays = List<Play>()
+  var plays = List<Play>()
   for hour in 0..hours_in_week {
-    clock = mix.clock_at(hour)
-    for slot, category in clock.running_order() {
-      turn = turns[category]
-      song = rotations[category].song_at(turn)
-      plays.push(Play { hour, slot, minute: clock.start_minute(slot), category, turn, song })
-      turns[category] += 1
+    invariant plays.size == slots_before(mix, hour)
+    invariant every at, play in plays {
+      is_on_its_clock(mix, play) and at == slots_before(mix, play.hour) + play.slot
     }
+
+    invariant every play in plays { play.start() < hour * 60 and is_in_its_hour(mix, play) }
+    invariant is_in_time_order(plays)
+    invariant is_in_rotation(mix, plays)
+    invariant every index, it in rotations { turns_taken(plays, index) == it.turns_before(hour) }
+
+    next = of_hour(mix.clock_at(hour), rotations, hour)
+    prove every play in next { play.category < mix.categories.size }
+    prove every play in next { is_on_its_clock(mix, play) }
+    prove every play in next { is_in_its_hour(mix, play) }
+    prove every at, play in next {
+      turns_taken((plays + next)[..plays.size + at], play.category) == play.turn
+    } by {
+      prove (plays + next)[..plays.size + at] == plays + next[..at]
+    }
+
+    plays.extend(next)
+  }
+
+  plays
+}
+
+// Each list carries on from where the earlier hours left it.
+fn of_hour(clock: Clock, rotations: [Rotation], hour: Size) -> List<Play> {
+  require hour < hours_in_week and rotations.size == clock.shares.size
+  claim result.size == clock.slots and is_in_time_order(result)
+  claim every index, share in clock.shares { turns_taken(result, index) == share }
+  claim every slot, play in result {
+    play.hour == hour
+      and play.slot == slot
+      and play.minute == clock.start_minute(slot)
+      and play.category == clock.running_order()[slot]
+  }
+
+  claim every slot, play in result {
+    rotation = rotations[play.category]
+    play.turn == rotation.turns_before(hour) + turns_taken(result[..slot], play.category)
+      and play.turn < rotation.turns_before(hour) + clock.shares[play.category]
+      and play.song == rotation.song_at(play.turn)
+  }
+
+  order = clock.running_order()
+  var turns = rotations.map(it => it.turns_before(hour)), plays = List<Play>()
+  for slot, category in order {
+    invariant plays.size == slot and turns.size == rotations.size
+    invariant every index, taken in turns {
+      taken == rotations[index].turns_before(hour) + order[..slot].count_of(index)
+        and turns_taken(plays, index) == order[..slot].count_of(index)
+    }
+
+    turn = turns[category]
+    song = rotations[category].song_at(turn)
+    plays.push(Play { hour, slot, minute: clock.start_minute(slot), category, turn, song })
+    turns[category] += 1
   }
 
   plays
@@ -81,6 +134,26 @@ pub proof fn every_hour_is_filled(mix: Mix, plays: [Play], index: Size, hour: Si
   require plays == of_week(mix) and index < mix.categories.size and hour < hours_in_week
   claim plays.count(play => play.hour == hour and play.category == index)
     == mix.clock_at(hour).shares[index]
+
+  follows_each_rotation(mix, plays, index)
+  hour_has_its_turns(plays, index, mix.rotation(index), hour, plays.size)
+}
+
+// The plays before `end` have as many in this hour as they've taken of its turns.
+proof fn hour_has_its_turns(
+  plays: [Play],
+  category: Size,
+  rotation: Rotation,
+  hour: Size,
+  end: Size,
+) {
+  require follows(plays, category, rotation) and hour < hours_in_week and end <= plays.size
+
+  spec taken = turns_taken(plays[..end], category)
+  claim plays[..end].count(play => play.hour == hour and play.category == category)
+    == min(taken, rotation.turns_before(hour + 1)) - min(taken, rotation.turns_before(hour))
+
+  if end > 0 { hour_has_its_turns(plays, category, rotation, hour, end - 1) }
 }
 
 // Within a category, no song returns until all the others have played.

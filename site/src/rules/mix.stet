@@ -104,6 +104,8 @@ pub fn Written.checked(self) -> Mix? {
 
 pub Mix is StandIn {
   fn stand_in(self) -> Written {
+    claim result.checked() == self
+
     categories = List.filled_by(@categories.size, index => {
       Category { name, color, songs, titles } = @categories[index]
       WrittenCategory { name, color, slots: @usual.shares[index], songs, titles }
@@ -161,6 +163,8 @@ pub fn Mix.clock_name(self, owner: Size?) -> Str {
 pub fn Mix.clock_at(self, hour: Size) -> read Clock {
   require hour < hours_in_week
   claim result.shares.size == @categories.size
+  claim every it in @dayparts { not it.times.covers(hour) or result == it.clock }
+  claim result == @usual or any it in @dayparts { it.times.covers(hour) }
 
   @clock_of(@daypart_at(hour))
 }
@@ -177,8 +181,26 @@ pub fn Mix.rotation(self, index: Size) -> Rotation {
   claim result.songs == @categories[index].songs
   claim every hour in 0..168 { result.slots_in(hour) == @clock_at(hour).shares[index] }
 
-  shares = List.filled_by(hours_in_week, hour => @clock_at(hour).shares[index])
-  Rotation { pace: Pace.from(shares), songs: @categories[index].songs }
+  Rotation { pace: Pace.from(@shares_of(index)), songs: @categories[index].songs }
+}
+
+// A category's slots in each hour of the week.
+fn Mix.shares_of(self, index: Size) -> List<Share> {
+  require index < @categories.size
+  claim result.size == 168
+  claim every hour, share in result { share == @clock_at(hour).shares[index] }
+
+  List.filled_by(hours_in_week, hour => @clock_at(hour).shares[index])
+}
+
+// A list's pace goes by the clocks alone.
+pub proof fn pace_is_kept(before: Mix, after: Mix, index: Size) {
+  require has_same_clocks(before, after) and index < before.categories.size
+  claim after.rotation(index).pace == before.rotation(index).pace
+
+  prove every hour in 0..168 { after.daypart_at(hour) == before.daypart_at(hour) }
+  prove every hour in 0..168 { after.clock_at(hour) == before.clock_at(hour) }
+  prove after.shares_of(index) == before.shares_of(index)
 }
 
 // The dayparts are as they were, apart from their clocks.

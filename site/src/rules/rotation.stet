@@ -79,12 +79,17 @@ pub fn Rotation.steady_slots(self) -> Size? {
   @slots_in(0)
 }
 
-// Whether every hour has as many turns as on Monday, and starts with the same song.
+// Whether two hours have as many turns, and start with the same song.
+fn Rotation.starts_alike(self, one: Size, other: Size) -> Bool {
+  @slots_in(one) == @slots_in(other)
+    and @song_at(@turns_before(one)) == @song_at(@turns_before(other))
+}
+
 pub fn Rotation.copies_monday(self) -> Bool {
+  claim result == every hour in 24..168 { @starts_alike(hour, hour % 24) }
+
   for hour in hours_in_day..hours_in_week {
-    monday = hour % hours_in_day
-    if @slots_in(hour) != @slots_in(monday) { return false }
-    if @song_at(@turns_before(hour)) != @song_at(@turns_before(monday)) { return false }
+    if not @starts_alike(hour, hour % hours_in_day) { return false }
   }
 
   true
@@ -113,4 +118,37 @@ pub proof fn others_play_first(rotation: Rotation, first: Size, again: Size, oth
   laps = first / rotation.songs + if other > rotation.song_at(first) { 0 } else { 1 }
   its_turn = laps * rotation.songs + other
   prove first < its_turn < again and rotation.song_at(its_turn) == other
+}
+
+// If the days are said to copy Monday, each song has the same hours on all of them.
+pub proof fn copied_days_match(rotation: Rotation, song: Size, hour: Size) {
+  require rotation.copies_monday() and hour < 168
+  claim rotation.has_turn(song, hour) == rotation.has_turn(song, hour % 24)
+
+  has_the_same_songs(rotation, song, hour, hour % 24)
+  has_the_same_songs(rotation, song, hour % 24, hour)
+}
+
+proof fn has_the_same_songs(rotation: Rotation, song: Size, one: Size, other: Size) {
+  require one < 168 and other < 168 and rotation.starts_alike(one, other)
+  claim if rotation.has_turn(song, one) { rotation.has_turn(song, other) }
+
+  spec shift = rotation.turns_before(other) - rotation.turns_before(one)
+  prove every turn in rotation.turns_before(one)..rotation.turns_before(one + 1) {
+    if rotation.song_at(turn) == song { rotation.has_turn(song, other) }
+  } by {
+    keeps_in_step(
+      rotation.turns_before(one),
+      rotation.turns_before(other),
+      turn - rotation.turns_before(one),
+      rotation.songs,
+    )
+    prove rotation.song_at(turn + shift) == song
+    prove rotation.hour_of(turn + shift) == other
+  }
+}
+
+proof fn keeps_in_step(one: Size, other: Size, steps: Size, songs: ListSize) {
+  require one % songs == other % songs
+  claim (one + steps) % songs == (other + steps) % songs
 }

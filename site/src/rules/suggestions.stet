@@ -93,4 +93,13 @@ pub proof fn offer_lowers_the_total(
   spec cleared = repeats.count(before.rotation(index), look_back) - offer.repeats
   claim cleared > 0
     and repeats.total(after, look_back) == repeats.total(before, look_back) - cleared
+
+  spec resized = Rotation { ..before.rotation(index), songs: offer.songs }
+  prove every at in 0..before.categories.size {
+    after.rotation(at).pace == before.rotation(at).pace
+  } by {
+    mix.pace_is_kept(before, after, at)
+  }
+
+  prove after.rotations() == before.rotations().with_item_at(index, resized)
 }
