@@ -163,9 +163,6 @@ pub fn soonest_return(plays: [Play], category: Size) -> Int? {
       }
     }
 
-    invariant if soonest is some(minutes) { is_a_wait(plays, category, minutes) }
-    invariant if log.is_in_time_order(plays) { is_within_each_wait(plays, category, soonest, at) }
-
     if play.category != category { continue }
     if latest.get(play.song) is some(before) {
       wait = play.start() - plays[before].start()
@@ -184,8 +181,6 @@ pub fn stuck_songs(rotation: Rotation) -> Size {
 
   var stuck: Size = 0
   for song, airplay in by_song(rotation, :day_before) {
-    invariant stuck == range_list(0, song).count(earlier => is_stuck(rotation, earlier))
-
     daily = airplay.daily_hours()
     prove every hour in 0..24 { daily.has(hour) == has_turn_daily(rotation, song, hour) }
     prove daily.is_empty() or (daily.has(daily[0]) and has_turn_daily(rotation, song, daily[0]))
@@ -231,6 +226,7 @@ pub proof fn daily_hours_are_the_logs(
     airplay.daily_hours().has(hour) == lands_daily(plays, category, song, hour)
   }
 
+  // The log follows the rotation, so what's true of one is true of the other.
   log.follows_each_rotation(mix, plays, category)
   prove every hour in 0..168 {
     airplay.hours.has(hour) == log.has_play(plays, category, song, hour)
@@ -247,6 +243,7 @@ pub proof fn stuck_songs_are_the_logs(mix: Mix, plays: [Play], category: Size) {
   claim stuck_songs(rotation) == range_list(0, rotation.songs)
     .count(song => any hour in 0..24 { lands_daily(plays, category, song, hour) })
 
+  // The log follows the rotation, so what's true of one is true of the other.
   log.follows_each_rotation(mix, plays, category)
   prove every song in 0..rotation.songs {
     is_stuck(rotation, song) == any hour in 0..24 { lands_daily(plays, category, song, hour) }
@@ -257,10 +254,4 @@ pub proof fn stuck_songs_are_the_logs(mix: Mix, plays: [Play], category: Size) {
       log.has_play_for_each_turn(plays, category, rotation, song, hour)
     }
   }
-
-  count_same(
-    range_list(0, rotation.songs),
-    song => is_stuck(rotation, song),
-    song => any hour in 0..24 { lands_daily(plays, category, song, hour) },
-  )
 }

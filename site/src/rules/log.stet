@@ -135,6 +135,7 @@ pub proof fn every_hour_is_filled(mix: Mix, plays: [Play], index: Size, hour: Si
   claim plays.count(play => play.hour == hour and play.category == index)
     == mix.clock_at(hour).shares[index]
 
+  // The log follows the rotation, so what's true of one is true of the other.
   follows_each_rotation(mix, plays, index)
   hour_has_its_turns(plays, index, mix.rotation(index), hour, plays.size)
 }

@@ -198,8 +198,6 @@ pub proof fn pace_is_kept(before: Mix, after: Mix, index: Size) {
   require has_same_clocks(before, after) and index < before.categories.size
   claim after.rotation(index).pace == before.rotation(index).pace
 
-  prove every hour in 0..168 { after.daypart_at(hour) == before.daypart_at(hour) }
-  prove every hour in 0..168 { after.clock_at(hour) == before.clock_at(hour) }
   prove after.shares_of(index) == before.shares_of(index)
 }
 

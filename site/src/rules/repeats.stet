@@ -85,6 +85,7 @@ pub proof fn count_is_the_logs(mix: Mix, plays: [Play], category: Size, look_bac
   claim count(rotation, look_back)
     == plays.count(play => play.category == category and is_repeat_in(plays, play, look_back))
 
+  // The log follows the rotation, so what's true of one is true of the other.
   log.follows_each_rotation(mix, plays, category)
   prove every at, play in plays {
     if play.category == category {

@@ -125,7 +125,10 @@ pub proof fn copied_days_match(rotation: Rotation, song: Size, hour: Size) {
   require rotation.copies_monday() and hour < 168
   claim rotation.has_turn(song, hour) == rotation.has_turn(song, hour % 24)
 
+  // Monday has this hour's songs.
   has_the_same_songs(rotation, song, hour, hour % 24)
+
+  // And this hour has Monday's.
   has_the_same_songs(rotation, song, hour % 24, hour)
 }
 
@@ -144,7 +147,6 @@ proof fn has_the_same_songs(rotation: Rotation, song: Size, one: Size, other: Si
       rotation.songs,
     )
     prove rotation.song_at(turn + shift) == song
-    prove rotation.hour_of(turn + shift) == other
   }
 }
 

@@ -7,14 +7,12 @@ proof fn mark_agrees(plays: [Play], at: Size, rotation: Rotation, look_back: Loo
   spec play = plays[at]
   claim is_repeat(rotation, play.turn, look_back) == is_repeat_in(plays, play, look_back)
 
-  prove play.hour < hours_in_week
   prove every hour in 0..hours_in_week {
     plays_in(rotation, play.song, hour) == log.has_play(plays, play.category, play.song, hour)
   } by {
     log.has_play_for_each_turn(plays, play.category, rotation, play.song, hour)
   }
 
-  prove is_repeat(rotation, play.turn, look_back) == was_days_ago(plays, play, look_back)
   gaps_are_days(plays, play, look_back)
 }
 
@@ -26,9 +24,7 @@ spec fn was_days_ago(plays: [Play], play: Play, look_back: LookBack) -> Bool {
 
 proof fn gaps_are_days(plays: [Play], play: Play, look_back: LookBack) {
   require play.hour < hours_in_week
-  claim was_days_ago(plays, play, look_back) == is_repeat_in(plays, play, look_back) by {
-    cases look_back
-  }
+  claim was_days_ago(plays, play, look_back) == is_repeat_in(plays, play, look_back)
 }
 
 // The plays before `end` have as many repeats as the marks for their turns.
