@@ -1,9 +1,9 @@
 import json
 import test_tabs { css, open_tab }
-import ./rules/examples { on, with_daypart }
+import ./rules/examples { morning_drive, on, with_daypart }
 import ./rules/mix { Color, Mix, Written, WrittenCategory }
 import ./rules/samples
-import ./steps { shares, trade, turnovers }
+import ./steps { open_with, shares, trade, turnovers }
 
 with test_tabs
 
@@ -154,8 +154,8 @@ test "the most dayparts fit a phone, a tablet and a laptop" {
 }
 
 test "whatever is pressed, the shares fill the record" {
-  set_time_limit(120s)
-  tab = open_tab("/")
+  set_time_limit(240s)
+  tab = if each(false, true) { open_with(morning_drive()) } else { open_tab("/") }
   for _ in 0..10 {
     tab.run_random_steps(12)
     expect shares(tab).sum(share => share.to_int() else panic("not a number"))

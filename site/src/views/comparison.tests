@@ -107,6 +107,7 @@ test "a saved mix's categories and list sizes can be read with the keyboard" {
 }
 
 test "a saved mix keeps its dayparts, and its row counts them" {
+  set_time_limit(120s)
   tab = open_with(morning_drive())
   save_as(tab, "Mornings")
   tab.click("Edit the daypart Morning drive")

@@ -80,6 +80,7 @@ test "a new daypart's clock comes into view, and a trade changes only that one" 
   tab = open_tab("/")
   add_daypart(tab, "Morning drive", "Mon Tue Wed Thu Fri", "6 am", "10 am")
   expect shares(tab) == ["5", "3", "4"] and turnovers(tab) == ["4 h", "8 h 20 min", "2 d 7 h"]
+  expect tab.value("Clock") == "a" and tab.texts(css(".clock-times")) == ["Mon–Fri, 6 am to 10 am"]
   expect tab.texts(css(".figure"))[..5] == ["720", "39%", "55%", "59%", "29%"]
 
   trade(tab, "Fewer slots for Hits", "Drop a slot from the hour")
