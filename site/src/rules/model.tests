@@ -1,7 +1,9 @@
 // Plays the week as the ticket describes it, from queues, and compares every figure.
+import ./advice { Outcome }
 import ./airplay
 import ./clock { Trade }
 import ./daypart { Times }
+import ./habits { Day, Habit, Spell }
 import ./link
 import ./log
 import ./mix { Mix }
@@ -123,4 +125,70 @@ test "any dayparts give the week that queues do" (parts: Parts, songs: Songs, wa
     left = repeats_in(spins_of(station, owners, 0, offer.songs), way)
     expect left == offer.repeats and left < repeats_in(spins, way)
   }
+}
+
+// The minutes in which a listener has the radio on, found by walking through each spell.
+fn minutes_on(habit: Habit) -> Set<Int> {
+  var minutes = Set<Int>()
+  for day in habit.days {
+    for spell in habit.spells {
+      var minute = day * 1440 + spell.from
+      while minute % 1440 != spell.to {
+        _ = minutes.add(minute)
+        minute += 1
+      }
+    }
+  }
+
+  minutes
+}
+
+// How many songs they hear from these lists, and how many of those they've heard already.
+fn tally(lists: [List<Spin>], minutes: Set<Int>) -> (Int, Int) {
+  heard = lists.map(spins => spins.filter(it => minutes.has(it.minute)).map(it => it.song))
+  (heard.sum(songs => songs.size), heard.sum(songs => songs.size - Set.of(songs).size))
+}
+
+type Spells = List<Spell> where 1 <= it.size <= 2
+
+test "a listener is offered the size that trying each in turn finds" (
+  parts: Parts,
+  sizes: [Songs; 3],
+  place: Place,
+  days: List<Day>,
+  spells: Spells,
+  way: LookBack,
+) {
+  set_time_limit(120s)
+  var station = samples.three_way((2, sizes[0]), (1, sizes[1]), (1, sizes[2]))
+  owners = schedule(edit station, parts)
+  habit = Habit { days, spells }
+  minutes = minutes_on(habit)
+  var lists = List.filled_by(3, index => spins_of(station, owners, index, sizes[index]))
+  before = copy lists[place]
+  (_, now) = tally(lists, minutes)
+
+  // The sizes are tried in the order that settles a tie.
+  var best: Outcome? = none, helpful = List<Int>()
+  for change in [-1, 1, -2, 2, -3, 3, -4, 4, -5, 5] {
+    songs = sizes[place] + change
+    if songs < 1 { continue }
+    lists[place] = spins_of(station, owners, place, songs)
+    (heard, left) = tally(lists, minutes)
+    if left >= now { continue }
+    helpful.push(songs)
+
+    after = lists[place]
+    is_allowed = repeats_in(after, way) < repeats_in(before, way)
+      and LookBack.all.all(it => repeats_in(after, it) <= repeats_in(before, it))
+      and stuck_in(after) <= stuck_in(before)
+    if is_allowed and left < (best?.repeats else now) {
+      percent = (F64(100 * left) / F64(heard)).round().to_int() else panic("they hear nothing")
+      best = Outcome { songs, repeats: left, percent }
+    }
+  }
+
+  found = advice.of(station, place, habit, way)
+  expect found.offer == best
+  expect found.helpful.map(it => Int(it.songs)).sorted() == helpful.sorted()
 }

@@ -15,6 +15,9 @@ fn repeats_with(rotation: Rotation, songs: ListSize, look_back: LookBack) -> Siz
   repeats.count(Rotation { ..rotation, songs }, look_back)
 }
 
+pub fn smallest_near(songs: ListSize) -> ListSize { max(1, songs - reach) }
+pub fn largest_near(songs: ListSize) -> ListSize { min(max_songs, songs + reach) }
+
 // The present size and those on either side, from the smallest up.
 pub fn nearby(rotation: Rotation, look_back: LookBack) -> List<Candidate> {
   claim every it in result { it.repeats == repeats_with(rotation, it.songs, look_back) }
@@ -26,18 +29,20 @@ pub fn nearby(rotation: Rotation, look_back: LookBack) -> List<Candidate> {
   }
 
   var found = List<Candidate>()
-  for songs in max(1, rotation.songs - reach)..=min(max_songs, rotation.songs + reach) {
+  for songs in smallest_near(rotation.songs)..=largest_near(rotation.songs) {
     found.push(Candidate { songs, repeats: repeats_with(rotation, songs, look_back) })
   }
 
   found
 }
 
-spec fn is_near(rotation: Rotation, songs: ListSize) -> Bool { -5 <= songs - rotation.songs <= 5 }
+pub spec fn is_near(rotation: Rotation, songs: ListSize) -> Bool {
+  -5 <= songs - rotation.songs <= 5
+}
 
 // A size mustn't mend the count that's showing at the cost of the one that isn't, or of the songs
 // that are stuck at one hour all week.
-fn is_better(rotation: Rotation, songs: ListSize, look_back: LookBack) -> Bool {
+pub fn is_better(rotation: Rotation, songs: ListSize, look_back: LookBack) -> Bool {
   repeats_with(rotation, songs, look_back) < repeats.count(rotation, look_back)
     and LookBack.all.all(way => repeats_with(rotation, songs, way) <= repeats.count(rotation, way))
     and stuck_songs(Rotation { ..rotation, songs }) <= stuck_songs(rotation)
