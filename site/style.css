@@ -53,6 +53,8 @@ main { display: grid; grid-template-columns: minmax(0, 1fr); align-content: star
 
 /* Small parts that several views share. */
 .dot { display: inline-block; flex: none; width: 0.65rem; height: 0.65rem; border-radius: 50%; background: var(--tone) }
+/* A badge keeps hold of its hidden words, which would otherwise widen the page from a scrolling tab. */
+.badge { position: relative }
 .clipped { overflow: hidden; text-overflow: ellipsis; white-space: nowrap }
 .stepper { display: inline-flex; align-items: center; border-radius: var(--radius); background: #ffffff12 }
 .stepper > :is(output, input) { width: 1.6rem; min-height: 0; padding: 0.2rem 0; border: 0; background: none; box-shadow: none; font-weight: 700; text-align: center }

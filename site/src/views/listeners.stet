@@ -8,6 +8,7 @@ import ../state/desk
 import ../words
 import ./diary_view { DiaryView }
 import ./habit_dialog { HabitDialog }
+import ./listener_size { ListenerSize }
 
 pub view Listeners() {
   var listener = Listener.commuter
@@ -37,6 +38,7 @@ pub view Listeners() {
           <Icon name={icons.clock}/>"Change times"
         </button>
       </div>
+      <ListenerSize habit={@habit} heard={@heard}/>
       <DiaryView diary={@heard}/>
     </tabs.Panel>
     if @is_editing {

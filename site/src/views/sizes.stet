@@ -41,6 +41,11 @@ fn why_no_offer(rotation: Rotation, count: Int) -> Text {
     return "No size within {suggestions.reach} songs does better. Try trading a slot, or a much longer list."
   }
 
+  "The sizes that lower this count would {costs_of(lower, rotation)}."
+}
+
+// Why these sizes aren't offered, though each lowers the count that's showing.
+pub fn costs_of(lower: [Rotation], rotation: Rotation) -> Text {
   other: LookBack = if lens.look_back == :day_before { :whole_week } else { :day_before }
   var costs = List<Text>()
   if lower.any(it => repeats.count(it, other) > repeats.count(rotation, other)) {
@@ -51,7 +56,7 @@ fn why_no_offer(rotation: Rotation, count: Int) -> Text {
     costs.push("leave more songs at the same hour every day")
   }
 
-  "The sizes that lower this count would {costs.join(", or ")}."
+  costs.join(", or ")
 }
 
 view NearbyBars(rotation: Rotation) {

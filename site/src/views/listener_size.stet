@@ -1,0 +1,57 @@
+// A size for the chosen list that gives a listener fewer repeats, or why there's none.
+import ../rules/advice { Outcome }
+import ../rules/diary { Diary }
+import ../rules/habits { Habit }
+import ../rules/repeats
+import ../rules/rotation { Rotation }
+import ../rules/suggestions { largest_near, smallest_near }
+import ../state/desk
+import ../state/lens
+import ../words
+import ./sizes { costs_of }
+
+pub view ListenerSize(habit: Habit, heard: Diary) {
+  live found = advice.of(desk.current, desk.selected, habit, lens.look_back)
+
+  // This takes the focus when the button that had it goes.
+  <div class="advice" tabindex="-1">
+    if @found.offer is some(offer) {
+      <button class="plain" on.click={desk.resize_list(desk.selected, offer.songs)}>
+        <strong>"Use {offer.songs.with_noun("song", "songs")} in {desk.category.name}"</strong>
+        <span>
+          "Their repeats: {heard.repeats().with_commas()} → {offer.repeats.with_commas()}"
+          " ({heard.percent_repeats()}% → {offer.percent}%)"
+        </span>
+        <small>"Back every {words.turnover(resized(offer))}"</small>
+      </button>
+    } else {
+      <p>{why_no_size(heard.repeats(), @found.helpful)}</p>
+    }
+  </div>
+}
+
+fn resized(outcome: Outcome) -> Rotation { Rotation { ..desk.rotation, songs: outcome.songs } }
+
+fn why_no_size(heard_again: Int, helpful: [Outcome]) -> Text {
+  (name, songs) = (desk.category.name, desk.category.songs)
+  if heard_again == 0 {
+    return "They hear no repeats, so there's no size to suggest."
+  }
+
+  if desk.rotation.turns_in_week() == 0 {
+    return "The {name} list is off the air, so its size changes nothing for them."
+  }
+
+  if helpful.is_empty() {
+    sizes = "from {smallest_near(songs)} to {largest_near(songs)} songs in {name}"
+    return "No size {sizes} leaves them fewer than {heard_again.with_noun("repeat", "repeats")}."
+  }
+
+  count = repeats.count(desk.rotation, lens.look_back)
+  lower = helpful.map(resized).filter(it => repeats.count(it, lens.look_back) < count)
+  if lower.is_empty() {
+    return "A nearby size for {name} would help them, but isn't suggested, since it wouldn't reduce same-hour repeats."
+  }
+
+  "A nearby size for {name} would help them, but isn't suggested, since it would {costs_of(lower, desk.rotation)}."
+}

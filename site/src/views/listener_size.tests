@@ -1,0 +1,175 @@
+import test_tabs { BrowserTab, css, open_tab }
+import ../rules/examples { always_on, countdown }
+import ../rules/samples { three_way }
+import ../steps { open_with, set_songs, shares }
+
+with test_tabs
+
+const button = css(".advice button")
+
+fn offer(tab: BrowserTab) -> List<Text> { tab.texts(css(".advice button > *")) }
+
+fn choose(tab: BrowserTab, listener: Str) { tab.click(css(".who", text: listener)) }
+
+fn expect_no_size(tab: BrowserTab, why: Str) {
+  expect tab.count(button) == 0 and tab.texts(css(".advice p")) == [why]
+}
+
+const for_commuter: List<Text> = [
+  "Use 25 songs in Hits",
+  "Their repeats: 35 → 17 (39% → 19%)",
+  "Back every 5 h",
+]
+
+test "each listener is offered a size of their own, and the chart's offers don't follow them" {
+  tab = open_tab("/")
+  expect offer(tab) == for_commuter
+  expect tab.texts(css(".offer strong")) == ["Use 19 songs", "Use 21 songs", "Use 18 songs"]
+  choose(tab, "School run")
+  expect offer(tab)[..2] == ["Use 23 songs in Hits", "Their repeats: 22 → 9 (55% → 23%)"]
+  choose(tab, "Office")
+  expect offer(tab)[..2] == ["Use 25 songs in Hits", "Their repeats: 247 → 242 (59% → 58%)"]
+  choose(tab, "Weekender")
+  expect offer(tab)[..2] == ["Use 22 songs in Hits", "Their repeats: 21 → 14 (29% → 19%)"]
+  expect tab.texts(css(".offer strong")) == ["Use 19 songs", "Use 21 songs", "Use 18 songs"]
+}
+
+test "taking the size changes only that list, leaves what it promised, and is undone in one step" {
+  tab = open_tab("/")
+  tab.click(button)
+  expect ["Hits", "New songs", "Oldies"].map(it => tab.value("Songs in {it}"))
+    == ["25", "25", "220"]
+  expect shares(tab) == ["5", "3", "4"] and tab.texts(css(".percent"))[0] == "19%"
+  expect tab.has_text(css(".habit"), "Hears 90 songs, including 17 repeats.")
+
+  tab.click("Undo")
+  expect tab.value("Songs in Hits") == "20" and offer(tab) == for_commuter
+  expect tab.is_disabled("Undo")
+}
+
+test "a tie goes to the smaller change, and then to the smaller size" {
+  tab = open_tab("/")
+  set_songs(tab, "Hits", "17")
+  choose(tab, "School run")
+  expect offer(tab)[..2] == ["Use 19 songs in Hits", "Their repeats: 19 → 10 (48% → 25%)"]
+  set_songs(tab, "Hits", "40")
+  choose(tab, "Weekender")
+  expect offer(tab)[..2] == ["Use 35 songs in Hits", "Their repeats: 21 → 6 (29% → 8%)"]
+}
+
+test "the size is for the chosen category" {
+  tab = open_tab("/")
+  set_songs(tab, "New songs", "36")
+  tab.click(css(".strip.color-teal .name"))
+  expect offer(tab)
+    == ["Use 33 songs in New songs", "Their repeats: 48 → 28 (53% → 31%)", "Back every 11 h"]
+  tab.click(button)
+  expect tab.value("Songs in New songs") == "33" and tab.value("Songs in Hits") == "20"
+  expect tab.texts(css(".percent"))[0] == "31%"
+}
+
+test "the size is judged over the week with its dayparts" {
+  tab = open_with(countdown())
+  choose(tab, "School run")
+  expect offer(tab)
+    == ["Use 23 songs in Hits", "Their repeats: 16 → 0 (40% → 0%)", "Back every 4 h 7 min"]
+}
+
+test "the size follows the listener's own times" {
+  tab = open_tab("/")
+  tab.click("Change times")
+  tab.type("First from", "08:00")
+  tab.type("First until", "09:00")
+  tab.type("Then from", "")
+  tab.type("Then until", "")
+  tab.click("Save")
+  expect offer(tab)[..2] == ["Use 25 songs in Hits", "Their repeats: 20 → 0 (33% → 0%)"]
+
+  tab.click("Change times")
+  for day in ["Tue", "Wed", "Thu", "Fri"] { tab.click(css("dialog label", text: day)) }
+  tab.click("Save")
+  expect_no_size(tab, "They hear no repeats, so there's no size to suggest.")
+}
+
+test "the page says why, when no size helps or the list never plays" {
+  tab = open_tab("/")
+  tab.click(css(".strip.color-gold .name"))
+  expect_no_size(tab, "No size from 215 to 225 songs in Oldies leaves them fewer than 35 repeats.")
+  set_songs(tab, "Oldies", "997")
+  expect_no_size(tab, "No size from 992 to 999 songs in Oldies leaves them fewer than 35 repeats.")
+
+  tab.click("Add a category")
+  tab.type("Name", "Local")
+  tab.click("Save")
+  expect_no_size(tab, "The Local list is off the air, so its size changes nothing for them.")
+}
+
+test "a list that has slots only in a clock that never plays is off the air" {
+  tab = open_with(always_on())
+  expect_no_size(tab, "The Hits list is off the air, so its size changes nothing for them.")
+}
+
+// 21 hits have no repeats from the day before, but 336 from any earlier day, where 26 have 240.
+test "a size that helps the listener is withheld unless it lowers the same-hour count in view" {
+  tab = open_with(three_way((5, 21), (3, 25), (4, 220)))
+  expect_no_size(
+    tab,
+    "A nearby size for Hits would help them, but isn't suggested, since it wouldn't reduce same-hour repeats.",
+  )
+  tab.type("Flag the same hour as", "any earlier day")
+  expect offer(tab)[..2] == ["Use 26 songs in Hits", "Their repeats: 23 → 16 (26% → 18%)"]
+}
+
+test "a size that only moves the same-hour repeats to other days is withheld too" {
+  tab = open_with(three_way((5, 29), (3, 25), (4, 220)))
+  expect_no_size(
+    tab,
+    "A nearby size for Hits would help them, but isn't suggested, since it would put more plays in the same hour as any earlier day.",
+  )
+}
+
+test "the size keeps up with another tab's mix and times" {
+  (first, second) = (open_tab("/"), open_tab("/"))
+  choose(first, "Weekender")
+  set_songs(second, "Hits", "40")
+  expect offer(first)[..2] == ["Use 35 songs in Hits", "Their repeats: 21 → 6 (29% → 8%)"]
+
+  // Saturday's three hours have 15 hits and 9 new songs, none of them twice.
+  choose(second, "Weekender")
+  second.click("Change times")
+  second.click(css("dialog label", text: "Sun"))
+  second.click("Save")
+  expect_no_size(first, "They hear no repeats, so there's no size to suggest.")
+}
+
+test "the size goes to the first list if another tab removes the chosen one" {
+  (first, second) = (open_tab("/"), open_tab("/"))
+  first.click("Add a category")
+  first.type("Name", "Local")
+  first.click("Save")
+  second.click("Edit Local")
+  second.click("Remove, and give its slots to Oldies")
+  expect offer(first) == for_commuter
+}
+
+test "the size can be taken by keyboard, and the focus stays in its place" {
+  tab = open_tab("/")
+  tab.press_in("Change times", "tab")
+  expect tab.is_focused(button)
+  tab.press(each("enter", "space"))
+  expect tab.value("Songs in Hits") == "25" and tab.is_focused(css(".advice"))
+  tab.press("ctrl+z")
+  expect offer(tab) == for_commuter
+}
+
+test "the button and the sentence fit a phone, even with a long name" {
+  set_time_limit(120s)
+  var mix = samples.first_mix()
+  mix.relabel(0, "Supercalifragilisticexpialidocious".repeat(2), [])
+  tab = open_with(mix)
+  tab.resize(360, 800)
+  for part in ["html", ".advice button"] { expect not tab.overflows_horizontally(css(part)) }
+  tab.tap(button)
+  expect tab.value(css(".strip.selected input")) == "25"
+  for part in ["html", ".advice p"] { expect not tab.overflows_horizontally(css(part)) }
+}
