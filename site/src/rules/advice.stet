@@ -1,16 +1,18 @@
 // Which nearby size of one list would spare one listener the most repeats.
+import ./airplay { stuck_songs }
 import ./diary { Diary }
 import ./habits { Habit }
 import ./log
-import ./mix { Mix }
+import ./mix { Category, Mix }
 import ./repeats { LookBack }
-import ./rotation { ListSize }
-import ./suggestions { is_better, largest_near, smallest_near }
+import ./rotation { ListSize, Rotation }
+import ./suggestions { is_better, is_near, largest_near, smallest_near }
 
 // The listener's repeats over their whole week, if the list had this size.
 pub data Outcome { songs: ListSize, repeats: Int, percent: Int }
 
-// `helpful` has each nearby size that gives them fewer repeats, even those that can't be offered.
+// `helpful` has each nearby size that gives them fewer repeats, from the smallest up, even those
+// that can't be offered.
 pub data Advice { offer: Outcome?, helpful: List<Outcome> }
 
 fn heard_with(mix: Mix, index: Size, songs: ListSize, habit: Habit) -> Diary {
@@ -19,19 +21,126 @@ fn heard_with(mix: Mix, index: Size, songs: ListSize, habit: Habit) -> Diary {
   diary.keep(habit, log.of_week(resized))
 }
 
-pub fn of(mix: Mix, index: Size, habit: Habit, look_back: LookBack) -> Advice {
-  require index < mix.categories.size
+// Whether these are just the nearby sizes that give the listener fewer repeats, with true figures.
+spec fn are_helpful(outcomes: [Outcome], mix: Mix, index: Size, habit: Habit) -> Bool {
+  now = diary.keep(habit, log.of_week(mix)).repeats()
+  are_true = every it in outcomes {
+    heard = heard_with(mix, index, it.songs, habit)
+    is_near(mix.rotation(index), it.songs)
+      and it.repeats == heard.repeats()
+      and it.percent == heard.percent_repeats()
+      and it.repeats < now
+  }
 
-  rotation = mix.rotation(index)
+  are_true and every songs: ListSize {
+    if is_near(mix.rotation(index), songs)
+        and heard_with(mix, index, songs, habit).repeats() < now {
+      any it in outcomes { it.songs == songs }
+    }
+  }
+}
+
+fn helpful_sizes(mix: Mix, index: Size, habit: Habit) -> List<Outcome> {
+  require index < mix.categories.size
+  claim are_helpful(result, mix, index, habit)
+
+  present = mix.categories[index].songs
   now = diary.keep(habit, log.of_week(mix)).repeats()
   var helpful = List<Outcome>()
-  for songs in smallest_near(rotation.songs)..=largest_near(rotation.songs) {
+  for songs in smallest_near(present)..=largest_near(present) {
+    invariant every tried in smallest_near(present)..songs {
+      if heard_with(mix, index, tried, habit).repeats() < now {
+        any it in helpful { it.songs == tried }
+      }
+    }
+
     heard = heard_with(mix, index, songs, habit)
     if heard.repeats() < now {
       helpful.push(Outcome { songs, repeats: heard.repeats(), percent: heard.percent_repeats() })
     }
   }
 
-  helpful.sort_by(it => (it.repeats, (it.songs - rotation.songs).abs(), it.songs))
-  Advice { offer: helpful.first_where(it => is_better(rotation, it.songs, look_back)), helpful }
+  helpful
+}
+
+// The rule for any suggested size, whoever it's for.
+spec fn may_be_suggested(rotation: Rotation, songs: ListSize, look_back: LookBack) -> Bool {
+  resized = Rotation { ..rotation, songs }
+  repeats.count(resized, look_back) < repeats.count(rotation, look_back)
+    and stuck_songs(resized) <= stuck_songs(rotation)
+    and every way: LookBack { repeats.count(resized, way) <= repeats.count(rotation, way) }
+}
+
+// The fewest repeats come first, then the smallest change, and then the smallest size.
+spec fn is_no_worse(one: Outcome, other: Outcome, present: ListSize) -> Bool {
+  (change, other_change) = ((one.songs - present).abs(), (other.songs - present).abs())
+  if one.repeats != other.repeats { return one.repeats < other.repeats }
+  if change != other_change { change < other_change } else { one.songs <= other.songs }
+}
+
+// Whether this is the best of the outcomes that may be suggested, or none if none may be.
+spec fn is_best(
+  offer: Outcome?,
+  outcomes: [Outcome],
+  rotation: Rotation,
+  look_back: LookBack,
+) -> Bool {
+  best = offer
+    else return every it in outcomes { not may_be_suggested(rotation, it.songs, look_back) }
+  outcomes.has(best)
+    and may_be_suggested(rotation, best.songs, look_back)
+    and every it in outcomes {
+      if may_be_suggested(rotation, it.songs, look_back) { is_no_worse(best, it, rotation.songs) }
+    }
+}
+
+fn best_of(outcomes: [Outcome], rotation: Rotation, look_back: LookBack) -> Outcome? {
+  claim is_best(result, outcomes, rotation, look_back)
+
+  outcomes
+    .sorted_by(it => (it.repeats, (it.songs - rotation.songs).abs(), it.songs))
+    .first_where(it => is_better(rotation, it.songs, look_back))
+}
+
+pub fn of(mix: Mix, index: Size, habit: Habit, look_back: LookBack) -> Advice {
+  require index < mix.categories.size
+  claim are_helpful(result.helpful, mix, index, habit)
+  claim is_best(result.offer, result.helpful, mix.rotation(index), look_back)
+
+  helpful = helpful_sizes(mix, index, habit)
+  Advice { offer: best_of(helpful, mix.rotation(index), look_back), helpful }
+}
+
+// Taking an offer leaves the listener just what it promised, which is fewer repeats, and lowers the
+// week's same-hour repeats too. `after` is what `Mix.resize_list` claims to leave.
+pub proof fn offer_keeps_its_promise(
+  before: Mix,
+  after: Mix,
+  index: Size,
+  habit: Habit,
+  look_back: LookBack,
+  offer: Outcome,
+) {
+  require index < before.categories.size and of(before, index, habit, look_back).offer == offer
+
+  spec category = before.categories[index]
+
+  require after.categories
+    == before.categories.with_item_at(index, Category { ..category, songs: offer.songs })
+  require mix.has_same_clocks(before, after)
+
+  spec heard = diary.keep(habit, log.of_week(after))
+  claim heard.repeats() == offer.repeats and heard.percent_repeats() == offer.percent
+  claim heard.repeats() < diary.keep(habit, log.of_week(before)).repeats()
+  claim after.rotation(index) == Rotation { ..before.rotation(index), songs: offer.songs }
+  claim repeats.total(after, look_back) < repeats.total(before, look_back)
+
+  spec resized = Rotation { ..before.rotation(index), songs: offer.songs }
+  prove every at in 0..before.categories.size {
+    after.rotation(at).pace == before.rotation(at).pace
+  } by {
+    mix.pace_is_kept(before, after, at)
+  }
+
+  prove after.rotations() == before.rotations().with_item_at(index, resized)
 }

@@ -47,7 +47,7 @@ test "no size helps if the list gives them no repeats, or never plays" {
 
 test "a size that helps the listener isn't offered unless it lowers the count that's showing" {
   advice = for_hits(with_hits(21), :commuter)
-  expect advice.offer is none and advice.helpful.first() == leaves(26, 16, 18)
+  expect advice.offer is none and advice.helpful.last() == leaves(26, 16, 18)
   expect of(with_hits(21), 0, Listener.commuter.usual_habit(), :whole_week).offer
     == leaves(26, 16, 18)
 }
@@ -56,7 +56,8 @@ test "a size that helps the listener isn't offered unless it lowers the count th
 // on the day before, where 26 has none. 27 would have 240 again, and 28 has 168.
 test "if the best sizes would add same-hour repeats, the best of the others is offered" {
   advice = of(with_hits(26), 0, Listener.office.usual_habit(), :whole_week)
-  expect advice.helpful.map(it => Int(it.songs)) == [31, 29, 28, 27]
+  expect advice.helpful.map(it => (Int(it.songs), it.repeats))
+    == [(27, 240), (28, 239), (29, 238), (31, 236)]
   expect advice.offer == leaves(28, 239, 57)
 }
 
@@ -64,8 +65,8 @@ test "if the best sizes would add same-hour repeats, the best of the others is o
 test "the sizes stop at the ends of what a list can hold" {
   always = Habit { days: [0, 1, 2, 3, 4, 5, 6], spells: [Spell { from: 0, to: 1439 }] }
   smallest = of(three_way((1, 1), (0, 1), (0, 1)), 0, always, :day_before)
-  expect smallest.helpful.map(it => Int(it.songs)) == [6, 5, 4, 3, 2]
+  expect smallest.helpful.map(it => Int(it.songs)) == [2, 3, 4, 5, 6]
   expect smallest.offer == leaves(5, 163, 97)
   largest = of(three_way((20, 997), (0, 1), (0, 1)), 0, always, :day_before)
-  expect largest.helpful.map(it => Int(it.songs)) == [999, 998]
+  expect largest.helpful.map(it => Int(it.songs)) == [998, 999]
 }
