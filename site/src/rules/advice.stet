@@ -135,6 +135,7 @@ pub proof fn offer_keeps_its_promise(
   claim after.rotation(index) == Rotation { ..before.rotation(index), songs: offer.songs }
   claim repeats.total(after, look_back) < repeats.total(before, look_back)
 
+  // Only this list's rotation changes, so the total falls with its count.
   spec resized = Rotation { ..before.rotation(index), songs: offer.songs }
   prove every at in 0..before.categories.size {
     after.rotation(at).pace == before.rotation(at).pace
