@@ -15,7 +15,19 @@ pub data Outcome { songs: ListSize, repeats: Int, percent: Int }
 // that can't be offered.
 pub data Advice { offer: Outcome?, helpful: List<Outcome> }
 
+// Whether `after` is what `Mix.resize_list` claims to leave.
+spec fn is_resized(before: Mix, after: Mix, index: Size, songs: ListSize) -> Bool {
+  resized = Category { ..before.categories[index], songs }
+  after.categories == before.categories.with_item_at(index, resized)
+    and mix.has_same_clocks(before, after)
+}
+
 fn heard_with(mix: Mix, index: Size, songs: ListSize, habit: Habit) -> Diary {
+  require index < mix.categories.size
+  claim every after: Mix {
+    if is_resized(mix, after, index, songs) { result == diary.keep(habit, log.of_week(after)) }
+  }
+
   var resized = copy mix
   resized.resize_list(index, songs)
   diary.keep(habit, log.of_week(resized))
@@ -112,7 +124,7 @@ pub fn of(mix: Mix, index: Size, habit: Habit, look_back: LookBack) -> Advice {
 }
 
 // Taking an offer leaves the listener just what it promised, which is fewer repeats, and lowers the
-// week's same-hour repeats too. `after` is what `Mix.resize_list` claims to leave.
+// week's same-hour repeats too.
 pub proof fn offer_keeps_its_promise(
   before: Mix,
   after: Mix,
@@ -122,12 +134,7 @@ pub proof fn offer_keeps_its_promise(
   offer: Outcome,
 ) {
   require index < before.categories.size and of(before, index, habit, look_back).offer == offer
-
-  spec category = before.categories[index]
-
-  require after.categories
-    == before.categories.with_item_at(index, Category { ..category, songs: offer.songs })
-  require mix.has_same_clocks(before, after)
+  require is_resized(before, after, index, offer.songs)
 
   spec heard = diary.keep(habit, log.of_week(after))
   claim heard.repeats() == offer.repeats and heard.percent_repeats() == offer.percent
