@@ -42,3 +42,46 @@ These are named gaps, or look deliberate. Each was tried, and could hurt.
 - **Titles that look alike can count as two songs.** One list took both "Don't Stop" and "Don’t Stop", and "Hello" both with and without a hidden joiner (U+200D).
 - **Titles that were stored before tidying can make a link that won't open.** With "Hey Jude" stored twice, once with a double space, **Copy link** succeeds, and whoever opens it is told that it may have been cut short.
 - **Ctrl+Z in a Songs field undoes only the text.** Type 21 for Hits, press Enter and then Ctrl+Z. The field says 20, but every figure is for 21 until the focus leaves.
+
+## 2027-01-08, a second review, of 6eb478c
+
+The code is the same as above, so this one looked elsewhere. It found three more bugs, none of them in the arithmetic, and numbers them on from the first three. All were seen in the built page, in Chromium.
+
+### What was tried
+
+- About 800 random actions in two tabs, among them trades, forms, saving, deleting, Undo and Redo. Each Undo and Redo gave the mix that a separate model expected. At 135 points, the page was compared with a freshly loaded one, and nothing was stale.
+- Forms, menus and half-typed sizes left open while another tab changed the mix. Two links in a row, Back after a link, and a link opened over a form.
+- Changing titles after a list has shrunk, Hebrew and Arabic text, and 31 awkward titles in the download.
+- Sorting, paging and deleting among 50 saved mixes, five deletions in a row, and half-typed listening times.
+- Printing, high contrast, dark mode, a phone 320 pixels wide and one on its side, and Ctrl+Z in a form and on a Russian keyboard.
+
+### Bugs, worst first
+
+**4. A form for a removed daypart or category overwrites a different one that was added since.**
+
+- Input: add the daypart Morning, Monday to Friday, 6 am to 10 am. Open its form, and change its end to 11 am. In a second tab, remove Morning, add Night on the same days from 10 pm to 2 am, and trade one of Night's slots from Hits to Oldies. Save the form in the first tab.
+- Right answer: README.md says "If another tab removes a daypart whose form is open, saving adds it again as a copy of the usual hour". So Morning comes back at 5/3/4, and Night stays, since the two don't overlap.
+- What it did: the form said "Another tab has changed this daypart's name or times", which wasn't so, and never named Night. Its button read **Replace**. **Night was gone**, and Morning had Night's clock, 4/3/5.
+- Categories do the same. Open Hits' form, and in a second tab remove Hits and add Jazz, with three titles. Saving Hits' form **erased Jazz and its titles**, and so did that form's button for removing Hits. The second tab's Undo is cleared, so only the first tab can bring Jazz back.
+
+**5. The week chart is blank in high contrast, and on paper.**
+
+- Input: open the page with forced colors on, as Windows' contrast themes have them (emulated here). Or print it without background graphics, which is Chromium's default.
+- Right answer: the week's bars and repeat marks show. SPEC.md says that the page "lays out a week and exposes songs that land at the same hour every day".
+- What it did: the chart had its day and hour labels, and **no bars or red lines at all**. Its legend had no swatches. The headline and the figures still showed.
+
+**6. A Hebrew or Arabic name or title splits the time that follows it.**
+
+- Input: rename Hits to להיטים, and press + beside New songs' slots.
+- Right answer: the menu's line has the name and then "4 h → 5 h", as it does for any other name.
+- What it did: from left to right, it showed **"4", the name, and "h → 5 h"**. With the title نور العين in Hits, **Show titles** likewise showed "7:45", the title, and "am".
+
+### For the owner to decide
+
+These look deliberate, or are named gaps. Each was tried, and could hurt.
+
+- **A title that was just added may never play, without a word.** Give Hits 20 titles and press **Use 19 songs**. Then delete the first line of its form, and add a new release at the end. The list stays at 19, and the new release is nowhere in the week. The form says that adding or removing lines resizes the list to fit, and doesn't show which titles are past the end. Oldies then refuses that title, as "already in Hits".
+- **Naming one song cuts its list to one song.** Type a single title for Oldies, and its 220 songs become 1. The form's hint covers this, but it doesn't give the new size before you save.
+- **A link opened in a new tab can take an unsaved mix for good.** The page does ask first. But it replaces the mix in every tab, and only the new tab can undo that. Once it's closed, the old mix is gone.
+- **Some titles that look like dates or times have no ' in the download.** "4:44" and "7/11" get one, but "3 AM", "May 16" and "Dec. 1963" don't, so a spreadsheet may convert them. There was no spreadsheet here to confirm that.
+- **A name or title can look blank.** A category named only with a joiner (U+200D) is saved, and so is a line that has only U+FE0F, which counts as a song.
