@@ -38,6 +38,10 @@ pub fn clocks(tab: BrowserTab) -> List<Text> { tab.texts(css(".clocks strong")) 
 
 pub fn shares(tab: BrowserTab) -> List<Text> { tab.texts(css(".strip output")) }
 
+pub fn list_sizes(tab: BrowserTab) -> List<Text> {
+  tab.texts(css(".strip .name")).map(name => tab.value("Songs in {name}"))
+}
+
 pub fn turnovers(tab: BrowserTab) -> List<Text> { tab.texts(css(".turnover")) }
 
 // The page has the mix that `examples.morning_drive` makes.

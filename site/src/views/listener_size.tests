@@ -1,7 +1,7 @@
 import test_tabs { BrowserTab, css, open_tab }
 import ../rules/examples { always_on, countdown }
 import ../rules/samples { three_way }
-import ../steps { open_with, set_songs, shares }
+import ../steps { list_sizes, open_with, set_songs, shares }
 
 with test_tabs
 
@@ -45,6 +45,31 @@ test "taking the size changes only that list, leaves what it promised, and is un
   tab.click("Undo")
   expect tab.value("Songs in Hits") == "20" and offer(tab) == for_commuter
   expect tab.is_disabled("Undo")
+}
+
+test "a click that enters another list's size shows the new offer, and doesn't take it" {
+  tab = open_tab("/")
+  tab.type("Songs in New songs", "36")
+  tab.click(button)
+  expect list_sizes(tab) == ["20", "36", "220"] and tab.texts(css(".percent"))[0] == "53%"
+  expect offer(tab)[..2] == ["Use 33 songs in New songs", "Their repeats: 48 → 28 (53% → 31%)"]
+  tab.click(button)
+  expect list_sizes(tab) == ["20", "33", "220"] and tab.texts(css(".percent"))[0] == "31%"
+}
+
+test "a tap that enters the list's own size shows the new offer, and doesn't take it" {
+  tab = open_tab("/")
+  tab.type("Songs in Hits", "40")
+  tab.tap(button)
+  expect list_sizes(tab) == ["40", "25", "220"]
+  expect offer(tab)[..2] == ["Use 43 songs in Hits", "Their repeats: 35 → 9 (39% → 10%)"]
+}
+
+test "one click takes the offer if what's typed leaves it as it was" {
+  tab = open_tab("/")
+  tab.type("Songs in Hits", each("20", "020"))
+  tab.click(button)
+  expect list_sizes(tab) == ["25", "25", "220"] and tab.texts(css(".percent"))[0] == "19%"
 }
 
 test "a tie goes to the smaller change, and then to the smaller size" {
