@@ -7,7 +7,7 @@ import ../rules/rotation { Rotation }
 import ../rules/suggestions { largest_near, smallest_near }
 import ../state/desk
 import ../state/lens
-import ../words
+import ./offer_button { OfferButton }
 import ./sizes { costs_of }
 
 pub view ListenerSize(habit: Habit, heard: Diary) {
@@ -16,18 +16,21 @@ pub view ListenerSize(habit: Habit, heard: Diary) {
   // This takes the focus when the button that had it goes.
   <div class="advice" tabindex="-1">
     if @found.offer is some(offer) {
-      <button class="plain" on.click={desk.resize_list(desk.selected, offer.songs)}>
-        <strong>"Use {offer.songs.with_noun("song", "songs")} in {desk.category.name}"</strong>
-        <span>
-          "Their repeats: {heard.repeats().with_commas()} → {offer.repeats.with_commas()}"
-          " ({heard.percent_repeats()}% → {offer.percent}%)"
-        </span>
-        <small>"Back every {words.turnover(resized(offer))}"</small>
-      </button>
+      <OfferButton
+        class="plain"
+        songs={offer.songs}
+        figures={figures(heard, offer)}
+        names_list={true}
+      />
     } else {
       <p>{why_no_size(heard.repeats(), @found.helpful)}</p>
     }
   </div>
+}
+
+fn figures(heard: Diary, offer: Outcome) -> Text {
+  counts = "{heard.repeats().with_commas()} → {offer.repeats.with_commas()}"
+  "Their repeats: {counts} ({heard.percent_repeats()}% → {offer.percent}%)"
 }
 
 fn resized(outcome: Outcome) -> Rotation { Rotation { ..desk.rotation, songs: outcome.songs } }

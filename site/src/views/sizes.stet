@@ -2,10 +2,9 @@
 import ../rules/airplay { stuck_songs }
 import ../rules/repeats { LookBack }
 import ../rules/rotation { Rotation }
-import ../rules/suggestions { Candidate }
-import ../state/desk
+import ../rules/suggestions
 import ../state/lens
-import ../words
+import ./offer_button { OfferButton }
 
 pub view Sizes(rotation: Rotation) {
   live count = repeats.count(rotation, lens.look_back)
@@ -21,7 +20,8 @@ pub view Sizes(rotation: Rotation) {
       <h3>"Suggested sizes"</h3>
       <div class="offers">
         for offer in @offers {
-          <Offer rotation={rotation} offer={offer} count={@count}/>
+          figures = "Repeats: {@count.with_commas()} → {offer.repeats.with_commas()}"
+          <OfferButton class="plain offer" songs={offer.songs} figures={figures}/>
         }
         if @offers.is_empty() { <p class="no-offer">{why_no_offer(rotation, @count)}</p> }
       </div>
@@ -73,12 +73,4 @@ view NearbyBars(rotation: Rotation) {
       </li>
     }
   </ol>
-}
-
-view Offer(rotation: Rotation, offer: Candidate, count: Int) {
-  <button class="plain offer" on.click={desk.resize_list(desk.selected, offer.songs)}>
-    <strong>"Use {offer.songs.with_noun("song", "songs")}"</strong>
-    <span>"Repeats: {count.with_commas()} → {offer.repeats.with_commas()}"</span>
-    <small>"Back every {words.turnover(Rotation { ..rotation, songs: offer.songs })}"</small>
-  </button>
 }

@@ -1,0 +1,2 @@
+strong { color: var(--success); font-size: 1rem }
+small { color: var(--muted-foreground) }
