@@ -158,6 +158,25 @@ test "a form keeps its titles when another tab removes its category, and can add
   expect shares(first) == ["3", "9", "0"] and first.value("Songs in Hits") == "2"
 }
 
+test "a form leaves alone a category that another tab has added in place of its own" {
+  (first, second) = (open_tab("/"), open_tab("/"))
+  for tab in [first, second] { tab.click("Edit Hits") }
+  second.click("Remove, and give its slots to Oldies")
+  second.click("Add a category")
+  second.type("Name", "Jazz")
+  second.type(css("textarea"), "So What\nTake Five\nNaima")
+  second.click("Save")
+  expect first.texts(css("dialog .alert"))
+    == ["Another tab has removed this category. Saving adds it again."]
+  expect first.texts(css("dialog button")) == ["Cancel", "Save"]
+
+  first.click("Save")
+  expect first.texts(css(".strip .name")) == ["New songs", "Oldies", "Jazz", "Hits"]
+  expect shares(first) == ["3", "9", "0", "0"]
+  first.click("Edit Jazz")
+  expect first.value(css("textarea")) == "So What\nTake Five\nNaima"
+}
+
 test "a new category can't be saved once another tab has added the sixth" {
   (first, second) = (open_tab("/"), open_tab("/"))
   first.click("Add a category")

@@ -1,7 +1,7 @@
 import test_tabs { BrowserTab, css, open_tab }
 import ../rules/examples { always_on, morning_drive, on }
 import ../rules/samples
-import ../steps { add_daypart, clocks, open_with, shares, type_daypart }
+import ../steps { add_daypart, clocks, open_with, shares, trade, type_daypart }
 
 with test_tabs
 
@@ -92,4 +92,24 @@ test "the form can add its daypart again when another tab removes it" {
     == ["Another tab has removed this daypart. Saving adds it again, as a copy of the usual hour."]
   first.click("Save")
   expect clocks(second)[1] == "Morning drive" and shares(first) == ["5", "3", "4"]
+}
+
+test "the form leaves alone a daypart that another tab has added in place of its own" {
+  (first, second) = (open_tab("/"), open_tab("/"))
+  add_daypart(first, "Morning", "Mon Tue Wed Thu Fri", "6 am", "10 am")
+  for tab in [first, second] { tab.click("Edit the daypart Morning") }
+  first.type("End", "11 am")
+  second.click("Remove")
+  add_daypart(second, "Night", "Mon Tue Wed Thu Fri", "10 pm", "2 am")
+  trade(second, "Fewer slots for Hits", "Give a slot to Oldies")
+  expect alerts(first)
+    == ["Another tab has removed this daypart. Saving adds it again, as a copy of the usual hour."]
+  expect first.texts(css("dialog button")) == ["Cancel", "Save"]
+
+  first.click("Save")
+  expect clocks(first) == ["Usual hour", "Night", "Morning"] and shares(first) == ["5", "3", "4"]
+  expect first.texts(css(".clocks small"))[1..]
+    == ["Mon–Fri, 10 pm to 2 am the next day", "Mon–Fri, 6 am to 11 am"]
+  first.type("Clock", "Night")
+  expect shares(first) == ["4", "3", "5"]
 }
