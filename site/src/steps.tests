@@ -20,6 +20,10 @@ pub fn open_with(mix: Mix) -> BrowserTab {
   tab
 }
 
+pub fn stored_mix(tab: BrowserTab) -> Mix {
+  json.decode<Mix>(tab.stored(:local, "mix") else panic("no mix is stored"))
+}
+
 // Fills in the form for a new daypart, without saving it. `days` are such as "Sat Sun".
 pub fn type_daypart(tab: BrowserTab, name: Str, days: Str, start: Str, end: Str) {
   tab.click("Add a daypart")

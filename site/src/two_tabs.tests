@@ -1,11 +1,11 @@
 // Whatever another tab does to the mix, neither tab's work is lost without a word.
 import json
-import test_tabs { BrowserTab, css }
+import test_tabs { css }
 import ./rules/clock { Trade }
 import ./rules/examples { on }
 import ./rules/mix { Mix }
 import ./rules/samples
-import ./steps { open_with, type_daypart }
+import ./steps { open_with, stored_mix, type_daypart }
 
 with test_tabs
 
@@ -41,10 +41,6 @@ fn Change.made(self) -> Mix {
   }
 
   it
-}
-
-fn stored_mix(tab: BrowserTab) -> Mix {
-  json.decode<Mix>(tab.stored(:local, "mix") else panic("no mix is stored"))
 }
 
 test "a form saves beside another tab's change, or else keeps what was typed and says why" {

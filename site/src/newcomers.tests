@@ -1,0 +1,138 @@
+// Whatever another tab removes, adds, renames or undoes, a form changes only its own category or
+// daypart, or else one that it has named.
+import json
+import test_tabs { BrowserTab, css }
+import ./rules/examples { on }
+import ./rules/mix { Mix }
+import ./rules/samples
+import ./steps { open_with, stored_mix }
+
+with test_tabs
+
+// The form is opened on Hits, which is the name of the first category and of the first daypart.
+// Its place is that category's color, or that daypart's letter.
+type Kind = category | daypart
+
+fn starting_mix() -> Mix {
+  var it = samples.three_way((1, 20), (1, 25), (1, 220))
+  _ = it.add_daypart("Hits", on([0], 4, 6))
+  _ = it.add_daypart("Late", on([0], 20, 22))
+  it
+}
+
+fn Kind.in_place(self, it: Mix) -> Size? {
+  match self {
+    :category => it.categories.find_where(category => category.color == :violet)
+    :daypart => it.dayparts.find_where(daypart => daypart.letter == :a)
+  }
+}
+
+fn Kind.name_at(self, it: Mix, at: Size) -> Text {
+  if self == :category { it.categories[at].name } else { it.dayparts[at].name }
+}
+
+// A category's slots go to the first of the others.
+fn Kind.remove(self, edit it: Mix, at: Size) {
+  if self == :category { it.remove_category(at, Int(at == 0)) } else { it.remove_daypart(at) }
+}
+
+// Adds one, or changes the one `at` an index. Its title or day goes by `serial`, which is 0 for the
+// form.
+fn Kind.save(self, edit it: Mix, at: Size?, name: Str, serial: Int) {
+  (titles, times) = (["Song {serial}"], on([serial], 4, 7))
+  match (self, at) {
+    (:category, some(index)) => it.relabel(index, name, titles)
+    (:category, none) => _ = it.add_category(name, titles)
+    (:daypart, some(index)) => it.change_daypart(index, name, times)
+    (:daypart, none) => _ = it.add_daypart(name, times)
+  }
+}
+
+table Name | text: Str {
+  same     | "Hits"
+  jazz     | "Jazz"
+  soul     | "Soul"
+}
+
+// What the other tab does in the form's place. To swap is to remove, and then add.
+type Step = remove | add(Name) | swap(Name) | change(Name) | undo
+type Steps = List<Step> where 1 <= it.size <= 4
+
+// Only the other tab knows for sure whether what's in the place is the form's own.
+type Truth { mix: Mix, is_own: Bool }
+
+// Each mix that the other tab stores, in order.
+fn history(kind: Kind, steps: [Step]) -> List<Truth> {
+  var now = Truth { mix: starting_mix(), is_own: true }
+  var stored = List<Truth>(), undoable = List<Truth>()
+  for number, step in steps {
+    if step is (:remove | :swap(_)) and kind.in_place(now.mix) is some(at) {
+      undoable.push(now)
+      kind.remove(edit now.mix, at)
+      now.is_own = false
+      stored.push(now)
+    }
+
+    match step {
+      :remove => {}
+      :undo => now = undoable.pop() else now
+      :add(name) | :swap(name) | :change(name) => {
+        undoable.push(now)
+        at = if step is :change(_) { kind.in_place(now.mix) } else { none }
+        kind.save(edit now.mix, at, name.text, number + 1)
+      }
+    }
+
+    stored.push(now)
+  }
+
+  stored
+}
+
+fn says(tab: BrowserTab, words: Str) -> Bool {
+  tab.texts(css("dialog .alert")).any(alert => alert.contains(words))
+}
+
+test "a form saves or removes only its own, unless it has named another" (
+  kind: Kind,
+  steps: Steps,
+  hears_each: Bool,
+  is_removing: Bool,
+) {
+  set_time_limit(240s)
+  tab = open_with(starting_mix())
+  if kind == :category {
+    tab.click("Edit Hits")
+    tab.type(css("textarea"), "Song 0")
+  } else {
+    tab.click("Edit the daypart Hits")
+    tab.type("End", "7 am")
+  }
+
+  // A tab that the browser has put to sleep learns only how the mix ended up.
+  stored = history(kind, steps)
+  tab.hide()
+  for it in stored[if hears_each { 0 } else { stored.size - 1 }..] {
+    tab.store(:local, "mix", json.encode(it.mix))
+  }
+
+  tab.show()
+  Truth { mix: theirs, is_own } = stored[stored.size - 1]
+  target = if is_own or not hears_each { kind.in_place(theirs) } else { none }
+  expect says(tab, "has removed") == (target is none)
+  if target is some(at) and not is_own { expect says(tab, "“{kind.name_at(theirs, at)}”") }
+
+  remove = css(".removal button:first-child, dialog footer .ghost")
+  expect tab.count(remove) == Int(target is not none)
+  var expected = copy theirs
+  if is_removing and target is some(at) {
+    kind.remove(edit expected, at)
+    tab.click(remove)
+  } else {
+    kind.save(edit expected, target, "Hits", 0)
+    expect tab.is_disabled(css("dialog .primary")) == (expected == theirs)
+    if expected != theirs { tab.click(css("dialog .primary")) }
+  }
+
+  expect stored_mix(tab) == expected
+}
