@@ -13,8 +13,9 @@ with test_tabs
 // Its place is that category's color, or that daypart's letter.
 type Kind = category | daypart
 
+// An hour of one song is quick to draw.
 fn starting_mix() -> Mix {
-  var it = samples.three_way((1, 20), (1, 25), (1, 220))
+  var it = samples.three_way((0, 5), (1, 5), (0, 5))
   _ = it.add_daypart("Hits", on([0], 4, 6))
   _ = it.add_daypart("Late", on([0], 20, 22))
   it

@@ -5,12 +5,15 @@ import ../rules/mix { Color }
 import ../rules/rotation { max_songs }
 import ../rules/titles
 import ../state/desk
+import ../state/subject { subject }
+import ../words
 
 // A category is known here by its color, since another tab may move it while the form is open.
 pub view CategoryDialog(color: Color?, on.close) {
-  live index = desk.current.categories.find_where(it => it.color == color)
-  live category = desk.current.categories.get(try @index)
-  live others = desk.current.categories.filter(it => it.color != color)
+  live own = subject(desk.current.categories.first_where(it => it.color == color))
+  live category = @own.found
+  live index = desk.current.categories.find_where(it => it.color == @category?.color)
+  live others = desk.current.categories.filter(it => it.color != @category?.color)
   var opened = @category
   var typed_name: Text = @category?.name else ""
   var lines = @category.map(it => it.titles.join("\n")) else ""
@@ -49,9 +52,11 @@ pub view CategoryDialog(color: Color?, on.close) {
       }
       if not @has_room {
         <p class="alert danger" role="alert">"The mix has no room for another category."</p>
-      } else if @would_replace {
+      }
+      if @would_replace and @category is some(now) {
         <p class="alert warning" role="alert">
-          "Another tab has changed this category's name or titles."
+          "Another tab has changed this category's name or titles, or put a new one in its place. "
+          {words.at_stake(now.name)}
         </p>
       } else if color is not none and @category is none {
         <p class="alert warning" role="alert">

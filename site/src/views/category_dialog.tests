@@ -141,8 +141,9 @@ test "a form warns before it replaces titles that another tab has saved since it
   first.type("Name", "Power")
   type_titles(second, "Hits", "Jolene\nRespect")
   second.click("Save")
-  expect first.texts(css("dialog .alert"))
-    == ["Another tab has changed this category's name or titles."]
+  expect first.texts(css("dialog .alert")) == [
+    "Another tab has changed this category's name or titles, or put a new one in its place. Saving replaces “Hits”, and removing takes “Hits” away.",
+  ]
   first.click("Replace")
   expect second.texts(css(".strip .name")) == ["Power", "New songs", "Oldies"]
 }
@@ -183,4 +184,23 @@ test "a new category can't be saved once another tab has added the sixth" {
   first.type("Name", "Mine")
   for name in ["Local", "Soul", "Live"] { add(second, name) }
   expect first.is_disabled("Save") and first.is_visible("The mix has no room for another category.")
+}
+
+test "a removed category can't be added again if a newcomer has its title, or the last place" {
+  (first, second) = (open_tab("/"), open_tab("/"))
+  type_titles(first, "Hits", "Naima")
+  second.click("Edit Hits")
+  second.click("Remove, and give its slots to Oldies")
+  add(second, "Jazz")
+  type_titles(second, "Jazz", "Naima")
+  second.click("Save")
+  expect first.is_visible("“Naima” is already in Jazz.") and first.is_disabled("Save")
+
+  first.type(css("textarea"), "Jolene")
+  for name in ["Local", "Soul", "Live"] { add(second, name) }
+  expect first.is_disabled("Save")
+    and first.texts(css("dialog .alert")) == [
+      "The mix has no room for another category.",
+      "Another tab has removed this category. Saving adds it again.",
+    ]
 }

@@ -4,14 +4,16 @@ import ../rules/daypart { HourOfDay, Letter, Problem, Times, usual_name }
 import ../rules/labels
 import ../rules/rotation { days_in_week, hours_in_day }
 import ../state/desk
+import ../state/subject { subject }
 import ../words
 
 // A daypart is known here by its letter, since another tab may move or rename it while the form is
 // open.
 pub view DaypartDialog(letter: Letter?, on.close) {
-  live index = desk.current.dayparts.find_where(it => it.letter == letter)
-  live saved = desk.current.dayparts.get(try @index)
-  live others = desk.current.dayparts.filter(it => it.letter != letter)
+  live own = subject(desk.current.dayparts.first_where(it => it.letter == letter))
+  live saved = @own.found
+  live index = desk.current.dayparts.find_where(it => it.letter == @saved?.letter)
+  live others = desk.current.dayparts.filter(it => it.letter != @saved?.letter)
   var opened = @saved
   var typed_name: Text = @saved?.name else ""
   var times = @saved?.times else Times { days: [false; days_in_week], from: 6, to: 10 }
@@ -58,9 +60,11 @@ pub view DaypartDialog(letter: Letter?, on.close) {
       }
       if not @has_room {
         <p class="alert danger" role="alert">"The mix has no room for another daypart."</p>
-      } else if @would_replace {
+      }
+      if @would_replace and @saved is some(now) {
         <p class="alert warning" role="alert">
-          "Another tab has changed this daypart's name or times."
+          "Another tab has changed this daypart's name or times, or put a new one in its place. "
+          {words.at_stake(now.name)}
         </p>
       } else if letter is not none and @saved is none {
         <p class="alert warning" role="alert">

@@ -77,7 +77,9 @@ test "the form warns before it replaces what another tab has saved since it open
   first.type("End", "9 am")
   second.type("Name", "Breakfast")
   second.click("Save")
-  expect alerts(first) == ["Another tab has changed this daypart's name or times."]
+  expect alerts(first) == [
+    "Another tab has changed this daypart's name or times, or put a new one in its place. Saving replaces “Breakfast”, and removing takes “Breakfast” away.",
+  ]
   first.click("Replace")
   expect clocks(second)[1] == "Morning drive" and second.is_visible("Mon–Fri, 6 am to 9 am")
   expect shares(second) == ["4", "3", "1"]
@@ -112,4 +114,18 @@ test "the form leaves alone a daypart that another tab has added in place of its
     == ["Mon–Fri, 10 pm to 2 am the next day", "Mon–Fri, 6 am to 11 am"]
   first.type("Clock", "Night")
   expect shares(first) == ["4", "3", "5"]
+}
+
+test "a removed daypart can't be added again if a newcomer has its hours, but Undo brings it back" {
+  first = open_with(morning_drive())
+  second = open_tab("/")
+  for tab in [first, second] { tab.click("Edit the daypart Morning drive") }
+  second.click("Remove")
+  add_daypart(second, "Brunch", "Tue", "9 am", "12 pm")
+  expect alerts(first)[0] == "Tuesday 9 am is already in Brunch." and first.is_disabled("Save")
+
+  for _ in 0..2 { second.click("Undo") }
+  expect alerts(first) == []
+  first.click("Save")
+  expect clocks(first) == ["Usual hour", "Morning drive"] and shares(first) == ["4", "3", "1"]
 }
