@@ -30,6 +30,41 @@ test "pasted titles become the list, and outlast a change of size or name" {
   expect tab.texts(options)[2..] == ["3. Help!", "4. Power #4"]
 }
 
+fn forecast(tab: BrowserTab) -> List<Text> { tab.texts(css("dialog [role=status] p")) }
+
+fn numbered(from: Int, to: Int) -> Text {
+  List.filled_by(to - from + 1, at => "Song {from + at}").join("\n")
+}
+
+test "the form says that a title which is swapped in at the end of a shrunken list won't play" {
+  set_time_limit(120s)
+  tab = open_tab("/")
+  type_titles(tab, "Hits", numbered(1, 20))
+  tab.click("Save")
+  tab.click(css(".offer strong", text: "Use 19 songs"))
+  type_titles(tab, "Hits", "{numbered(2, 20)}\nNew Release")
+  expect tab.is_enabled("Save")
+    and forecast(tab) == [
+      "The list will have 19 songs.",
+      "1 title is past the list's end, and won't play: “New Release”.",
+    ]
+
+  tab.type(css("textarea"), "{numbered(3, 20)}\nNew Release")
+  expect forecast(tab) == ["The list will have 19 songs."]
+  tab.click("Save")
+  tab.click("Download the week")
+  first_play = tab.downloads()[0].text().lines().first_where(it => it.contains("New Release"))
+  expect first_play == "Mon,03:35,Hits,New Release,no,Usual hour"
+}
+
+test "the form says that one title would cut a long list to one song" {
+  tab = open_tab("/")
+  tab.click("Edit Oldies")
+  expect forecast(tab) == ["The list will have 220 songs."]
+  tab.type(css("textarea"), "Jolene")
+  expect forecast(tab) == ["The list will go from 220 songs to 1."]
+}
+
 test "a title can't be listed twice, or in two categories" {
   tab = open_tab("/")
   type_titles(tab, "Hits", "Jolene\nRespect\njolene")
