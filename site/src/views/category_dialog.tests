@@ -1,5 +1,7 @@
+import json
 import test_tabs { BrowserTab, css, open_tab }
-import ../steps { shares, trade, turnovers }
+import ../rules/samples
+import ../steps { open_with, shares, trade, turnovers }
 
 with test_tabs
 
@@ -63,6 +65,58 @@ test "the form says that one title would cut a long list to one song" {
   expect forecast(tab) == ["The list will have 220 songs."]
   tab.type(css("textarea"), "Jolene")
   expect forecast(tab) == ["The list will go from 220 songs to 1."]
+}
+
+// Saves the form, and compares what it foretold with the list that the page then plays.
+fn expect_true_forecast(tab: BrowserTab, typed: Str, present: Int?) {
+  told = forecast(tab)
+  tab.click(css("dialog .primary"))
+  list = tab.texts(css("[aria-label='Song to follow'] option")).filter_map(it => it.cut(' ').1)
+  size = if present is some(songs) and songs != list.size {
+    "The list will go from {songs.with_noun("song", "songs")} to {list.size}."
+  } else {
+    "The list will have {list.size.with_noun("song", "songs")}."
+  }
+
+  expect told.first() == size
+  unplayed = typed.lines().filter(title => not title.is_blank() and not list.has(title))
+  expect told.size == 1 + Int(not unplayed.is_empty())
+  if unplayed.first() is some(title) {
+    expect told[1].starts_with("{unplayed.size} title") and told[1].ends_with("“{title}”.")
+  }
+}
+
+test "the form foretells the list, whatever its size and its titles before and after" {
+  set_time_limit(120s)
+  var mix = samples.three_way((1, 9), (0, 9), (0, 9))
+  mix.relabel(0, "Hits", each("", "A\nB\nC").lines().map(title => "{title}"))
+  songs = each(1, 2, 3, 5)
+  mix.resize_list(0, songs)
+  typed = each("", "A\nB", "B\n\nC\nD\n")
+  tab = open_with(mix)
+  type_titles(tab, "Hits", typed)
+  expect_true_forecast(tab, typed, songs)
+}
+
+test "the form foretells the list of a new category too" {
+  typed = each("", "A\nB")
+  tab = open_tab("/")
+  tab.click("Add a category")
+  tab.type("Name", "Local")
+  tab.type(css("textarea"), typed)
+  expect_true_forecast(tab, typed, none)
+}
+
+test "the form foretells the list after another tab has retitled and shrunk it, or removed it" {
+  (typed, is_removed) = (each("", "A\nB\nC"), each(false, true))
+  var mix = samples.first_mix()
+  tab = open_with(mix)
+  type_titles(tab, "Hits", typed)
+  mix.relabel(0, "Hits", ["X", "Y", "Z"])
+  mix.resize_list(0, 2)
+  if is_removed { mix.remove_category(0, 1) }
+  tab.store(:local, "mix", json.encode(mix))
+  expect_true_forecast(tab, typed, if is_removed { none } else { 2 })
 }
 
 test "a title can't be listed twice, or in two categories" {
