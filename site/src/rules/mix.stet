@@ -237,6 +237,17 @@ spec fn size_with(titles: [Text], had: Size, songs: ListSize) -> ListSize {
   if titles.size != had and 1 <= titles.size <= 999 { titles.size } else { songs }
 }
 
+const new_list_size = 31
+
+// The size that a category's list has once it's given these titles. With none, it's a new one's.
+pub fn size_after(category: Category?, titles: [Text]) -> ListSize {
+  claim result
+    == size_with(titles, category?.titles.size else 0, category?.songs else new_list_size)
+
+  it = category else return ListSize.of(titles.size) else new_list_size
+  if titles.size == it.titles.size { it.songs } else { ListSize.of(titles.size) else it.songs }
+}
+
 // Does nothing if the labels don't fit beside the other categories'.
 pub fn Mix.relabel(edit self, index: Size, name: Str, titles: [Text]) {
   require index < @categories.size
@@ -250,13 +261,9 @@ pub fn Mix.relabel(edit self, index: Size, name: Str, titles: [Text]) {
   }
 
   var others = copy @categories
-  var category = others.remove(index)
+  category = others.remove(index)
   if labels.problem(name, titles, others) is not none { return }
-  if titles.size != category.titles.size and ListSize.of(titles.size) is some(size) {
-    category.songs = size
-  }
-
-  @categories[index] = Category { ..category, name, titles }
+  @categories[index] = Category { ..category, name, titles, songs: size_after(category, titles) }
 }
 
 pub fn Mix.unused_color(self) -> Color? {
@@ -267,8 +274,6 @@ proof fn colors_add_up(categories: [Category]) {
   claim categories.size
     == Color.all.sum(color => categories.count(category => category.color == color))
 }
-
-const new_list_size = 31
 
 // A new category has no slots until one is traded to it. Returns its index, or none if the mix has
 // no room for another, or its labels don't fit.
@@ -290,8 +295,7 @@ pub fn Mix.add_category(edit self, name: Str, titles: [Text]) -> Size? {
   proof colors_add_up(@categories)
   color = try @unused_color()
   if labels.problem(name, titles, @categories) is not none { return none }
-  size = ListSize.of(titles.size) else new_list_size
-  @categories.push(Category { name, color, songs: size, titles })
+  @categories.push(Category { name, color, songs: size_after(none, titles), titles })
   @usual.add_category()
   for edit it in @dayparts { it.clock.add_category() }
   @categories.size - 1

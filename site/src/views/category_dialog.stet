@@ -1,7 +1,7 @@
 // Edits a category's name and titles, or removes it. With no color, it adds a category.
 import widgets/dialog
 import ../rules/labels { Problem }
-import ../rules/mix { Color }
+import ../rules/mix { Category, Color }
 import ../rules/rotation { max_songs }
 import ../rules/titles
 import ../state/desk
@@ -43,10 +43,11 @@ pub view CategoryDialog(color: Color?, on.close) {
         "Titles"
         <textarea rows="6" value={edit @lines}></textarea>
         <small>
-          "One to a line, in playing order. Adding or removing lines resizes the list to fit. "
+          "One to a line, in playing order. Changing the number of lines resizes the list to fit. "
           "With none, titles are made up."
         </small>
       </label>
+      if @listed.size <= max_songs { <Forecast category={@category} listed={@listed}/> }
       if @problem is some(problem) and warning(problem) is some(why) {
         <p class="alert danger" role="alert">{why}</p>
       }
@@ -72,6 +73,31 @@ pub view CategoryDialog(color: Color?, on.close) {
     </form>
     if @index is some(at) and not @others.is_empty() { <Removal index={at} on.close={on.close()}/> }
   </dialog.AlertDialog>
+}
+
+// What saving these titles would make of the list.
+view Forecast(category: Category?, listed: [Text]) {
+  live songs = mix.size_after(category, listed)
+
+  <div class="forecast" role="status">
+    <p>
+      if category is some(it) and it.songs != @songs {
+        "The list will go from {it.songs.with_noun("song", "songs")} to {@songs}."
+      } else {
+        "The list will have {@songs.with_noun("song", "songs")}."
+      }
+    </p>
+    if listed.size > @songs {
+      <p class="alert warning">{past_the_end(listed[@songs..])}</p>
+    }
+  </div>
+}
+
+fn past_the_end(unplayed: [Text]) -> Text {
+  match unplayed {
+    [only] => "1 title is past the list's end, and won't play: “{only}”."
+    else => "{unplayed.size} titles are past the list's end, and won't play. The first is “{unplayed[0]}”."
+  }
 }
 
 // A new form has no name yet, which isn't worth a warning.

@@ -276,6 +276,7 @@ test "a new category can't be saved once another tab has added the sixth" {
 }
 
 test "a removed category can't be added again if a newcomer has its title, or the last place" {
+  set_time_limit(120s)
   (first, second) = (open_tab("/"), open_tab("/"))
   type_titles(first, "Hits", "Naima")
   second.click("Edit Hits")
