@@ -12,6 +12,8 @@ test "a spell that runs past midnight ends on the next day" {
   expect minutes.map(it => habit.is_listening(it)) == [false, true, true, false, false]
 }
 
-test "Sunday night doesn't wrap round to Monday morning" {
-  expect not Habit { days: [6], spells: [spell((22, 0), (2, 0))] }.is_listening(at(0, 1, 0))
+test "Sunday night runs on into the week's Monday morning" {
+  habit = Habit { days: [6], spells: [spell((22, 0), (2, 0))] }
+  minutes = [at(6, 1, 0), at(6, 22, 0), at(0, 0, 0), at(0, 1, 59), at(0, 2, 0), at(0, 22, 0)]
+  expect minutes.map(it => habit.is_listening(it)) == [false, true, true, true, false, false]
 }

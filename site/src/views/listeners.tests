@@ -1,5 +1,5 @@
 // The figures here were worked out apart from this program, by playing the week from queues.
-import test_tabs { css, open_tab }
+import test_tabs { BrowserTab, css, open_blank_tab, open_tab }
 import ../steps { set_songs, style_of }
 
 with test_tabs
@@ -60,4 +60,38 @@ test "the songs that a listener hears can be read with the keyboard" {
   tab.press_in("Show titles", "space")
   heard = tab.texts(css(".hearing .title"))
   expect heard.size == 72 and heard[2] == "Quiet Roses · 10:10 am"
+}
+
+// Opens the page with these times already saved for the commuter.
+fn open_with_commute(days: Str, spells: [(Int, Int)]) -> BrowserTab {
+  written = spells.map(((from, to)) => `{"from":` + "{from * 60}" + `,"to":` + "{to * 60}" + `}`)
+  habit = `{"days":` + days + `,"spells":[` + written.join(",") + `]}`
+  tab = open_blank_tab()
+  tab.store(:local, "audience", `{"changed":[["commuter",` + habit + `]]}`)
+  tab.visit("/")
+  tab
+}
+
+test "a Sunday night runs on into Monday, which comes first, and every figure follows" {
+  tab = open_with_commute("[6]", [(23, 5)])
+  expect tab.has_text(css(".habit"), "Hears 72 songs, including 17 repeats.")
+  expect tab.texts(css(".diary-day small")) == ["Mon", "Sun"]
+  expect [1, 2].map(row => tab.count(css(".diary-day:nth-child({row}) .disc"))) == [60, 12]
+  expect tab.texts(css(".percent"))[0] == "24%" and tab.texts(css(".figure"))[1] == "24%"
+  expect tab.texts(css(".advice button > *"))[..2]
+    == ["Use 25 songs in Hits", "Their repeats: 17 → 12 (24% → 17%)"]
+}
+
+test "a Saturday night stays in its own hours, and so does a Sunday that ends at midnight" {
+  (days, until, heard) = each(
+    ("[5]", 5, "Hears 72 songs, including 10 repeats."),
+    ("[6]", 0, "Hears 12 songs, including 0 repeats."),
+  )
+  expect open_with_commute(days, [(23, until)]).has_text(css(".habit"), heard)
+}
+
+test "a play that's in both Sunday's night and Monday's own spell is heard once" {
+  tab = open_with_commute("[0,6]", [(23, 2), (1, 3)])
+  expect tab.has_text(css(".habit"), "Hears 108 songs, including 35 repeats.")
+  expect tab.texts(css(".percent")) == ["32%", "55%", "59%", "29%"]
 }
