@@ -12,12 +12,13 @@ pub data Spell { from: MinuteOfDay, to: MinuteOfDay }
 // Each of the spells begins on each of the days.
 pub data Habit { days: List<Day>, spells: List<Spell> }
 
-// Whether a spell has begun by this minute of the week, and hasn't yet run its length.
+// Whether a spell has begun by this minute of the week, and hasn't yet run its length. The week
+// goes round, so Sunday's next day is its Monday.
 pub spec fn Habit.covers(self, minute_of_week: Int) -> Bool {
   any day in @days {
     any spell in @spells {
       start = day * 1440 + spell.from
-      start <= minute_of_week < start + (spell.to - spell.from + 1440) % 1440
+      (minute_of_week - start).floor_mod(7 * 1440) < (spell.to - spell.from + 1440) % 1440
     }
   }
 }
@@ -32,6 +33,14 @@ pub fn Habit.is_listening(self, minute_of_week: Int) -> Bool {
   } else {
     (minute >= spell.from and @has_day(day)) or (minute < spell.to and @has_day(day - 1))
   })
+}
+
+// No day's spell is cut short, or runs longer than another day's.
+pub proof fn days_are_alike(spells: List<Spell>, day: Day, other: Day, minutes_on: Int) {
+  require 0 <= minutes_on < 7 * 1440
+
+  claim Habit { days: [day], spells }.is_listening((day * 1440 + minutes_on) % (7 * 1440))
+    == Habit { days: [other], spells }.is_listening((other * 1440 + minutes_on) % (7 * 1440))
 }
 
 pub fn Habit.has_day(self, day: Int) -> Bool { @days.any(it => it == day) }

@@ -3,6 +3,7 @@ import ./advice { Outcome }
 import ./airplay
 import ./clock { Trade }
 import ./daypart { Times }
+import ./diary
 import ./habits { Day, Habit, Spell }
 import ./link
 import ./log
@@ -135,7 +136,7 @@ fn minutes_on(habit: Habit) -> Set<Int> {
       var minute = day * 1440 + spell.from
       while minute % 1440 != spell.to {
         _ = minutes.add(minute)
-        minute += 1
+        minute = (minute + 1) % 10_080
       }
     }
   }
@@ -150,6 +151,13 @@ fn tally(lists: [List<Spin>], minutes: Set<Int>) -> (Int, Int) {
 }
 
 type Spells = List<Spell> where 1 <= it.size <= 2
+
+test "a listener hears the plays that walking each spell finds" (days: List<Day>, spells: Spells) {
+  habit = Habit { days, spells }
+  (plays, minutes) = (log.of_week(samples.first_mix()), minutes_on(habit))
+  expect diary.keep(habit, plays).hearings.map(it => it.play)
+    == plays.filter(it => minutes.has(it.start()))
+}
 
 test "a listener is offered the size that trying each in turn finds" (
   parts: Parts,
