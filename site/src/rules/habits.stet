@@ -27,11 +27,12 @@ pub fn Habit.is_listening(self, minute_of_week: Int) -> Bool {
   require minute_of_week >= 0
   claim result == @covers(minute_of_week)
 
-  (day, minute) = (minute_of_week / minutes_in_day, minute_of_week % minutes_in_day)
+  (day, minute) = (minute_of_week / minutes_in_day % days_in_week, minute_of_week % minutes_in_day)
+  day_before = (day + days_in_week - 1) % days_in_week
   @spells.any(spell => if spell.from <= spell.to {
     spell.from <= minute < spell.to and @has_day(day)
   } else {
-    (minute >= spell.from and @has_day(day)) or (minute < spell.to and @has_day(day - 1))
+    (minute >= spell.from and @has_day(day)) or (minute < spell.to and @has_day(day_before))
   })
 }
 

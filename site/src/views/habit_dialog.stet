@@ -71,7 +71,7 @@ pub view HabitDialog(listener: Listener, on.close) {
         </div>
       }
       <small class="muted">
-        "The second pair can be left empty. Either can run past midnight."
+        "The second pair can be left empty. Either can run past midnight, and Sunday night runs on into Monday."
       </small>
       if @entries.problem() is some(why) { <p class="alert danger" role="alert">{why}</p> }
       if @would_replace {
