@@ -7,4 +7,10 @@
 .gauge span { display: block; height: 100%; border-radius: inherit; background: var(--alarm); transition: width 0.3s }
 .habit { flex: 1 1 20rem; margin: 0 }
 
+/* The look writes a chosen tab in HighlightText, which can't be read on our own background. */
+@media (forced-colors: active) {
+  .people :global([role=tab][aria-selected=true]) { border-color: Highlight; box-shadow: inset 0 0 0 2px Highlight; background: Canvas; color: CanvasText }
+  .percent { color: inherit }
+}
+
 @media (max-width: 40rem) { .people { grid-template-columns: repeat(2, minmax(0, 1fr)) } }

@@ -1,4 +1,4 @@
-.chart { display: grid; grid-template-columns: auto minmax(0, 1fr); gap: 0.2rem 0.6rem; color: var(--muted-foreground); font-size: 0.78rem }
+.chart { display: grid; grid-template-columns: auto minmax(0, 1fr); gap: 0.2rem 0.6rem; color: var(--muted-foreground); font-size: 0.78rem; break-inside: avoid }
 .axis { grid-column: 2; display: grid; grid-template-columns: repeat(8, minmax(0, 1fr)); white-space: nowrap }
 .axis span { padding-inline-start: 0.25rem; border-inline-start: 1px solid var(--border) }
 .day-name { padding-top: 0.4rem }
