@@ -1,5 +1,7 @@
 # Reviews
 
+Bugs 1, 4 and 5 have since been fixed, and 2, 3 and 6 are open. Of the points for the owner, four are settled: a listener's Sunday night runs on, the rule on same-hour repeats stays, and a category's form gives both the list's new size and any titles past its end.
+
 ## 2027-01-08, of f17ecae
 
 Three bugs were found, none of them in the arithmetic. All were seen in the built page, in Chromium.
