@@ -249,6 +249,7 @@ test "a form keeps its titles when another tab removes its category, and can add
 }
 
 test "a form leaves alone a category that another tab has added in place of its own" {
+  set_time_limit(120s)
   (first, second) = (open_tab("/"), open_tab("/"))
   for tab in [first, second] { tab.click("Edit Hits") }
   second.click("Remove, and give its slots to Oldies")

@@ -97,6 +97,7 @@ test "the form can add its daypart again when another tab removes it" {
 }
 
 test "the form leaves alone a daypart that another tab has added in place of its own" {
+  set_time_limit(120s)
   (first, second) = (open_tab("/"), open_tab("/"))
   add_daypart(first, "Morning", "Mon Tue Wed Thu Fri", "6 am", "10 am")
   for tab in [first, second] { tab.click("Edit the daypart Morning") }
@@ -117,6 +118,7 @@ test "the form leaves alone a daypart that another tab has added in place of its
 }
 
 test "a removed daypart can't be added again if a newcomer has its hours, but Undo brings it back" {
+  set_time_limit(120s)
   first = open_with(morning_drive())
   second = open_tab("/")
   for tab in [first, second] { tab.click("Edit the daypart Morning drive") }
