@@ -137,3 +137,15 @@ test "a form saves or removes only its own, unless it has named another" (
 
   expect stored_mix(tab) == expected
 }
+
+test "a form that slept through another tab's work doesn't save the old mix over it" {
+  tab = open_with(starting_mix())
+  tab.click("Edit Hits")
+  var theirs = starting_mix()
+  _ = theirs.add_category("Jazz", ["Naima"])
+  tab.hide()
+  tab.store(:local, "mix", json.encode(theirs), is_heard: false)
+  tab.show()
+  tab.click("Save")
+  expect stored_mix(tab) == theirs
+}
