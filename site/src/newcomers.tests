@@ -90,6 +90,9 @@ fn history(kind: Kind, steps: [Step]) -> List<Truth> {
   stored
 }
 
+// A tab that the browser has put to sleep hears only the last change, or none at all.
+type Hearing = each_change | the_last | nothing
+
 fn says(tab: BrowserTab, words: Str) -> Bool {
   tab.texts(css("dialog .alert")).any(alert => alert.contains(words))
 }
@@ -97,7 +100,7 @@ fn says(tab: BrowserTab, words: Str) -> Bool {
 test "a form saves or removes only its own, unless it has named another" (
   kind: Kind,
   steps: Steps,
-  hears_each: Bool,
+  hearing: Hearing,
   is_removing: Bool,
 ) {
   set_time_limit(240s)
@@ -110,11 +113,10 @@ test "a form saves or removes only its own, unless it has named another" (
     tab.type("End", "7 am")
   }
 
-  // A tab that the browser has put to sleep learns only how the mix ended up.
-  stored = history(kind, steps)
+  (stored, hears_each) = (history(kind, steps), hearing == :each_change)
   tab.hide()
   for it in stored[if hears_each { 0 } else { stored.size - 1 }..] {
-    tab.store(:local, "mix", json.encode(it.mix))
+    tab.store(:local, "mix", json.encode(it.mix), is_heard: hearing != :nothing)
   }
 
   tab.show()
