@@ -12,6 +12,8 @@ test "changes are undone and redone one at a time, by the buttons or the keys" {
   expect tab.is_disabled("Undo") and tab.is_disabled("Redo")
   trade(tab, "More slots for New songs", "Take a slot from Oldies")
   tab.click("More songs in Hits")
+  tab.hide()
+  tab.show()
   tab.click("Undo")
   expect tab.value("Songs in Hits") == "20" and shares(tab) == ["5", "4", "3"]
   tab.press("ctrl+z")
@@ -88,6 +90,8 @@ test "the page still works when the browser won't store anything" {
   tab = open_tab("/")
   tab.set_storage_full(true)
   for _ in 0..2 { tab.click("More songs in Hits") }
+  tab.hide()
+  tab.show()
   expect tab.value("Songs in Hits") == "22"
 }
 

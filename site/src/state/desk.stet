@@ -1,5 +1,6 @@
 // The mix that's being worked on, and which of its categories and clocks are in view.
 import storage
+import tab
 import extra/undo { History }
 import ../rules/clock { Trade }
 import ../rules/daypart { Letter, Times }
@@ -18,6 +19,14 @@ live stored = storage.slot("mix", samples.first_mix(), on.outside_change: @histo
 pub live current = @stored.value
 pub live plays = log.of_week(@current)
 pub live rotations = @current.rotations()
+
+// A tab that's asleep can miss another's changes, and would then save its old mix over them. But
+// after a failed save, this tab has the only copy of its own.
+task catch_up {
+  run while tab.visible
+
+  if not @stored.has_failed { @stored.read_again() }
+}
 
 // The daypart that has each hour of the week.
 pub live owners: List<Size?> = List.filled_by(hours_in_week, hour => @current.daypart_at(hour))
