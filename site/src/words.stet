@@ -85,4 +85,6 @@ pub fn usual_times(is_played: Bool) -> Text {
 }
 
 // Names what a form's buttons would act on, when that may not be what it was opened on.
-pub fn at_stake(name: Str) -> Text { "Saving replaces “{name}”, and removing takes “{name}” away." }
+pub fn at_stake(name: Str) -> Text {
+  "Saving replaces “{name}”, and removing takes “{name}” away."
+}
