@@ -86,6 +86,29 @@ test "a mix that was saved with a link's bad names is mended, and the other save
   expect tab.texts(css(".strip .name")) == ["Hits", "hits (2)", "Unnamed"]
 }
 
+test "stored text that isn't a mix is set aside at the next save" {
+  tab = open_tab("/")
+  tab.store(:local, "mix", "oops")
+  tab.reload()
+  expect shares(tab) == ["5", "3", "4"]
+  tab.click("More songs in Hits")
+  tab.reload()
+  expect tab.value("Songs in Hits") == "21" and tab.stored(:local, "mix.unread") == "oops"
+}
+
+test "a daypart's days are stored as flags, and a listener's as numbers" {
+  tab = open_tab("/")
+  steps.add_daypart(tab, "Late", "Sun Tue", "11 pm", "2 am")
+  late = `{"letter":"a","name":"Late","times":{"days":[false,true,false,false,false,false,true],"from":23,"to":2},"clock":{"slots":12,"shares":[5,3,4]}}`
+  expect tab.stored(:local, "mix")?.ends_with(`"dayparts":[` + late + `]}`) == true
+
+  tab.click("Change times")
+  for day in ["Sun", "Tue"] { tab.click(css("dialog label", text: day)) }
+  tab.click("Save")
+  expect tab.stored(:local, "audience")
+    == `{"changed":[["commuter",{"days":[0,2,3,4,6],"spells":[{"from":450,"to":495},{"from":1035,"to":1080}]}]]}`
+}
+
 test "the page still works when the browser won't store anything" {
   tab = open_tab("/")
   tab.set_storage_full(true)

@@ -1,7 +1,7 @@
 import json
 import test_tabs { BrowserTab, css, open_tab }
 import ../rules/samples
-import ../steps { open_with, shares, trade, turnovers }
+import ../steps { open_with, set_songs, shares, trade, turnovers }
 
 with test_tabs
 
@@ -65,6 +65,20 @@ test "the form says that one title would cut a long list to one song" {
   expect forecast(tab) == ["The list will have 220 songs."]
   tab.type(css("textarea"), "Jolene")
   expect forecast(tab) == ["The list will go from 220 songs to 1."]
+}
+
+test "the form counts the titles past a shrunken list's end, until another line resizes it" {
+  tab = open_tab("/")
+  type_titles(tab, "Hits", "A\nB\nC\nD\nE")
+  tab.click("Save")
+  set_songs(tab, "Hits", "2")
+  tab.click("Edit Hits")
+  expect forecast(tab) == [
+    "The list will have 2 songs.",
+    "3 titles are past the list's end, and won't play. The first is “C”.",
+  ]
+  tab.type(css("textarea"), "A\nB\nC\nD\nE\nF")
+  expect forecast(tab) == ["The list will go from 2 songs to 6."]
 }
 
 // Saves the form, and compares what it foretold with the list that the page then plays.
@@ -246,6 +260,24 @@ test "a form keeps its titles when another tab removes its category, and can add
     == ["Another tab has removed this category. Saving adds it again."]
   first.click("Save")
   expect shares(first) == ["3", "9", "0"] and first.value("Songs in Hits") == "2"
+}
+
+test "a form edits its category again once another tab has undone its removal" {
+  (first, second) = (open_tab("/"), open_tab("/"))
+  first.click("Edit Hits")
+  first.type("Name", "Power")
+  second.click("Edit Hits")
+  second.click("Remove, and give its slots to Oldies")
+  expect first.texts(css("dialog h2")) == ["Add a category"]
+  expect first.texts(css("dialog .alert"))
+    == ["Another tab has removed this category. Saving adds it again."]
+
+  second.click("Undo")
+  expect first.texts(css("dialog h2")) == ["Edit category"]
+  expect first.texts(css("dialog .alert")) == []
+  first.click("Save")
+  expect first.texts(css(".strip .name")) == ["Power", "New songs", "Oldies"]
+  expect shares(first) == ["5", "3", "4"] and first.value("Songs in Power") == "20"
 }
 
 test "a form leaves alone a category that another tab has added in place of its own" {

@@ -131,3 +131,24 @@ test "a removed daypart can't be added again if a newcomer has its hours, but Un
   first.click("Save")
   expect clocks(first) == ["Usual hour", "Morning drive"] and shares(first) == ["4", "3", "1"]
 }
+
+test "a sixth daypart can't be saved while another tab's has its place, and keeps its long name" {
+  set_time_limit(120s)
+  first = open_tab("/")
+  for day in "Mon Tue Wed Thu Fri".words() { add_daypart(first, day, day, "6 am", "10 am") }
+  name = "Sunday morning with the breakfast team"
+  type_daypart(first, name, "Sun", "6 am", "10 am")
+  second = open_tab("/")
+  add_daypart(second, "Sat", "Sat", "6 am", "10 am")
+  expect alerts(first) == ["The mix has no room for another daypart."] and first.is_disabled("Save")
+
+  second.click("Undo")
+  expect alerts(first) == []
+  first.click("Save")
+  expect first.texts(css(".clocks li:last-child :is(.mark, strong)")) == ["F", name]
+
+  // Only a category's name has a limit.
+  first.click("Edit Hits")
+  first.type("Name", name)
+  expect first.value("Name") == name[..30]
+}

@@ -1,7 +1,7 @@
 import test_tabs { BrowserTab, css, open_tab }
-import ../rules/examples { always_on, countdown }
+import ../rules/examples { always_on, countdown, on, with_daypart }
 import ../rules/samples { three_way }
-import ../steps { list_sizes, open_with, set_songs, shares }
+import ../steps { list_sizes, open_with, set_songs, shares, trade }
 
 with test_tabs
 
@@ -151,6 +151,34 @@ test "a size that only moves the same-hour repeats to other days is withheld too
     tab,
     "A nearby size for Hits would help them, but isn't suggested, since it would put more plays in the same hour as any earlier day.",
   )
+}
+
+test "a size that would leave more songs stuck is withheld too" {
+  tab = open_tab("/")
+  for _ in 0..2 { trade(tab, "More slots for Hits", "Take a slot from Oldies") }
+  set_songs(tab, "Hits", "4")
+  expect shares(tab) == ["7", "3", "2"]
+  expect_no_size(
+    tab,
+    "A nearby size for Hits would help them, but isn't suggested, since it would leave more songs at the same hour every day.",
+  )
+}
+
+test "both kinds of size follow a daypart and a listener from Sunday night into Monday" {
+  tab = open_with(with_daypart(samples.first_mix(), "Late", on([6], 23, 2), [1, 1, 9]))
+  tab.click("Change times")
+  for day in "Mon Tue Wed Thu Fri Sun".words() { tab.click(css("dialog label", text: day)) }
+  tab.type("First from", "23:00")
+  tab.type("First until", "05:00")
+  tab.type("Then from", "")
+  tab.type("Then until", "")
+  tab.click("Save")
+  expect tab.texts(css(".habit"))
+    == ["Listens Sun, 11:00 pm to 5:00 am. Hears 69 songs, including 10 repeats."]
+  expect offer(tab)
+    == ["Use 18 songs in Hits", "Their repeats: 10 → 9 (14% → 13%)", "Back every 3 h 39 min"]
+  expect tab.texts(css(".offer strong")) == ["Use 21 songs", "Use 18 songs", "Use 22 songs"]
+  expect tab.texts(css(".offer span")) == List.filled(3, "Repeats: 707 → 0")
 }
 
 test "the size keeps up with another tab's mix and times" {

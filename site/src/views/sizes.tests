@@ -88,3 +88,14 @@ test "the sizes are judged over the week with its dayparts" {
   tab.click(css(".offer strong", text: "Use 22 songs"))
   expect tab.count(css(".play")) == 820 and tab.count(css(".play.repeat")) == 0
 }
+
+test "a size that only moves the repeats to the day before isn't offered, here or to a listener" {
+  tab = open_tab("/")
+  set_songs(tab, "Hits", "28")
+  tab.type("Flag the same hour as", "any earlier day")
+  expect tab.count(css(".offer, .advice button")) == 0
+  expect tab.texts(css(".no-offer, .advice p")) == [
+    "The sizes that lower this count would put more plays in the same hour as the day before.",
+    "A nearby size for Hits would help them, but isn't suggested, since it would put more plays in the same hour as the day before.",
+  ]
+}

@@ -194,6 +194,17 @@ test "the days are said to copy Monday only if they all do" {
     == "With 20 songs and 860 plays a week, the list comes around every 3 h 54 min on average."
 }
 
+test "a list that's off the air is told which clocks could give it a slot" {
+  tab = open_tab("/")
+  tab.click("Add a category")
+  tab.type("Name", "Local")
+  tab.click("Save")
+  expect headline(tab) == "This list is off the air"
+  expect explanation(tab) == "Give it a slot in the hour to see its week."
+  add_daypart(tab, "Weekend", "Sat", "6 am", "10 am")
+  expect explanation(tab) == "Give it a slot in any clock to see its week."
+}
+
 test "slots in a usual hour that never plays leave a list off the air, and the page says why" {
   tab = open_with(always_on())
   expect shares(tab) == ["5", "3", "4"] and turnovers(tab)[..2] == ["off air", "3 h 8 min"]
