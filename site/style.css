@@ -65,8 +65,6 @@ label.inline select { width: auto }
 .legend li { display: flex; align-items: center; gap: 0.4rem; margin: 0 }
 .swatch { flex: none; width: 0.8rem; height: 0.8rem; border-radius: 2px }
 .times { display: grid; grid-template-columns: 1fr 1fr; gap: 0.75rem }
-.weekdays { display: flex; justify-content: space-between }
-.weekdays label { display: flex; flex: 1; flex-direction: column-reverse; align-items: center; gap: 0.25rem }
 
 /* A printer and a contrast theme both drop backgrounds, and these marks are drawn with them. */
 .dot, .swatch, .hour, .column, .current .songs, .gauge, .disc, .shares { print-color-adjust: exact; forced-color-adjust: none }

@@ -44,7 +44,7 @@ pub proof fn days_are_alike(spells: List<Spell>, day: Day, other: Day, minutes_o
     == Habit { days: [other], spells }.is_listening((other * 1440 + minutes_on) % (7 * 1440))
 }
 
-pub fn Habit.has_day(self, day: Int) -> Bool { @days.any(it => it == day) }
+fn Habit.has_day(self, day: Int) -> Bool { @days.any(it => it == day) }
 
 pub table Listener | label: Str {
   commuter         | "Commuter"

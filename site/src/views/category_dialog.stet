@@ -7,6 +7,7 @@ import ../rules/titles
 import ../state/desk
 import ../state/subject { subject }
 import ../words
+import ./form_parts { FormFooter }
 
 // A category is known here by its color, since another tab may move it while the form is open.
 pub view CategoryDialog(color: Color?, on.close) {
@@ -64,12 +65,7 @@ pub view CategoryDialog(color: Color?, on.close) {
           "Another tab has removed this category. Saving adds it again."
         </p>
       }
-      <footer>
-        <button type="button" on.click={on.close()}>"Cancel"</button>
-        <button class="primary" disabled={@problem is not none or not @has_room}>
-          if @would_replace { "Replace" } else { "Save" }
-        </button>
-      </footer>
+      <FormFooter can_save={@problem is none and @has_room} would_replace={@would_replace} on.cancel={on.close()}/>
     </form>
     if @index is some(at) and not @others.is_empty() { <Removal index={at} on.close={on.close()}/> }
   </dialog.AlertDialog>

@@ -1,11 +1,12 @@
 // Edits a daypart's name and times, or removes it. With no letter, it adds a daypart.
 import widgets/dialog
-import ../rules/daypart { HourOfDay, Letter, Problem, Times, usual_name }
+import ../rules/daypart { Letter, Problem, Times, usual_name }
 import ../rules/labels
-import ../rules/rotation { days_in_week, hours_in_day }
+import ../rules/rotation { days_in_week }
 import ../state/desk
 import ../state/subject { subject }
 import ../words
+import ./form_parts { DayBoxes, FormFooter, HourPicker }
 
 // A daypart is known here by its letter, since another tab may move or rename it while the form is
 // open.
@@ -43,14 +44,10 @@ pub view DaypartDialog(letter: Letter?, on.close) {
         if @index is none { "Add a daypart" } else { "Edit daypart" }
       </h2>
       <label>"Name" <input autofocus value={edit @typed_name}/></label>
-      <div class="weekdays" role="group" aria-label="Days">
-        for day, name in words.days key day {
-          <label><input type="checkbox" checked={edit @times.days[day]}/>{name}</label>
-        }
-      </div>
+      <DayBoxes days={edit @times.days}/>
       <div class="times">
-        <HourPicker label="Start" hour={edit @times.from}/>
-        <HourPicker label="End" hour={edit @times.to}/>
+        <HourPicker name="Start" hour={edit @times.from}/>
+        <HourPicker name="End" hour={edit @times.to}/>
       </div>
       <small class="muted">
         "Tick the days on which it starts. An end at or before the start falls on the next day."
@@ -71,15 +68,15 @@ pub view DaypartDialog(letter: Letter?, on.close) {
           "Another tab has removed this daypart. Saving adds it again, as a copy of the usual hour."
         </p>
       }
-      <footer>
+      <FormFooter
+        can_save={@problem is none and @has_room}
+        would_replace={@would_replace}
+        on.cancel={on.close()}
+      >
         if @index is some(at) {
           <button type="button" class="ghost" on.click={remove(at)}>"Remove"</button>
         }
-        <button type="button" on.click={on.close()}>"Cancel"</button>
-        <button class="primary" disabled={@problem is not none or not @has_room}>
-          if @would_replace { "Replace" } else { "Save" }
-        </button>
-      </footer>
+      </FormFooter>
     </form>
   </dialog.AlertDialog>
 }
@@ -93,15 +90,4 @@ fn warning(problem: Problem) -> Text? {
     :no_days => "Choose at least one day."
     :overlap(hour, owner) => "{words.day_and_hour(hour)} is already in {owner}."
   }
-}
-
-view HourPicker(label: Str, edit hour: HourOfDay) {
-  <label>
-    {label}
-    <select value={edit @hour}>
-      for choice in 0..hours_in_day {
-        <option value={choice}>{words.hour_name(choice)}</option>
-      }
-    </select>
-  </label>
 }

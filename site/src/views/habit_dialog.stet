@@ -4,18 +4,20 @@ import widgets/dialog
 import ../rules/habits { Day, Habit, Listener, MinuteOfDay, Spell }
 import ../rules/rotation { days_in_week }
 import ../state/audience
-import ../words
+import ./form_parts { DayBoxes, FormFooter }
 
 const spell_names: List<Text> = ["First", "Then"]
 
 // What's in the form, which may be half filled.
 type Times { from: TimeOfDay? = none, to: TimeOfDay? = none }
-type Entries { is_on: List<Bool>, times: List<Times> }
+type Entries { is_on: [Bool; days_in_week], times: List<Times> }
 
 fn entries_for(habit: Habit) -> Entries {
   var times = habit.spells.map(it => Times { from: time_of(it.from), to: time_of(it.to) })
   while times.size < spell_names.size { times.push(Times {}) }
-  Entries { is_on: List.filled_by(days_in_week, day => habit.has_day(day)), times }
+  var is_on = [false; days_in_week]
+  for day in habit.days { is_on[day] = true }
+  Entries { is_on, times }
 }
 
 fn Entries.habit(self) -> Habit {
@@ -47,6 +49,7 @@ fn time_of(minute: MinuteOfDay) -> TimeOfDay {
 fn minute_of(moment: TimeOfDay) -> MinuteOfDay { moment.hour * 60 + moment.minute }
 
 pub view HabitDialog(listener: Listener, on.close) {
+  // This is a var so that it keeps its first value, by which another tab's change is noticed.
   var opened = audience.habit_of(listener)
   var entries = entries_for(@opened)
   live would_replace = audience.habit_of(listener) != @opened
@@ -59,11 +62,7 @@ pub view HabitDialog(listener: Listener, on.close) {
   <dialog.Dialog aria-label="Listening times" on.close={on.close()}>
     <form on.submit={save()}>
       <h2>"{listener.label}: listening times"</h2>
-      <div class="weekdays" role="group" aria-label="Days">
-        for day, name in words.days key day {
-          <label><input type="checkbox" checked={edit @entries.is_on[day]}/>{name}</label>
-        }
-      </div>
+      <DayBoxes days={edit @entries.is_on}/>
       for i, name in spell_names key i {
         <div class="times">
           <label>"{name} from" <input type="time" value={edit @entries.times[i].from}/></label>
@@ -77,7 +76,11 @@ pub view HabitDialog(listener: Listener, on.close) {
       if @would_replace {
         <p class="alert warning" role="alert">"Another tab has changed these times."</p>
       }
-      <footer>
+      <FormFooter
+        can_save={@entries.problem() is none}
+        would_replace={@would_replace}
+        on.cancel={on.close()}
+      >
         <button
           type="button"
           class="ghost"
@@ -85,11 +88,7 @@ pub view HabitDialog(listener: Listener, on.close) {
         >
           "Reset"
         </button>
-        <button type="button" on.click={on.close()}>"Cancel"</button>
-        <button class="primary" disabled={@entries.problem() is not none}>
-          if @would_replace { "Replace" } else { "Save" }
-        </button>
-      </footer>
+      </FormFooter>
     </form>
   </dialog.Dialog>
 }

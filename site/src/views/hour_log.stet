@@ -3,6 +3,7 @@ import browser
 import fields
 import icons { Icon }
 import extra/data_table
+import ../rules/daypart { HourOfDay }
 import ../rules/log { Play }
 import ../rules/log_file
 import ../rules/repeats
@@ -10,6 +11,7 @@ import ../rules/rotation { days_in_week, hours_in_day }
 import ../state/desk
 import ../state/lens
 import ../words
+import ./form_parts { HourPicker }
 
 pub data SlotRow { slot: Size }
 pub SlotRow is fields.Fields
@@ -17,7 +19,7 @@ pub SlotRow is fields.Fields
 const morning_rush = 8
 
 pub view HourLog() {
-  var hour: Size = morning_rush
+  var hour: HourOfDay = morning_rush
   live hours: List<Size> = List.filled_by(days_in_week, day => day * hours_in_day + @hour)
   live plays = @hours.map(hour_of_week => desk.plays.filter(play => play.hour == hour_of_week))
 
@@ -34,14 +36,7 @@ pub view HourLog() {
         <p>"Songs in red played in the same hour as {lens.look_back.label}."</p>
       </hgroup>
       <div class="row">
-        <label class="inline">
-          "Hour"
-          <select value={edit @hour}>
-            for choice in 0..hours_in_day {
-              <option value={choice}>{words.hour_name(choice)}</option>
-            }
-          </select>
-        </label>
+        <HourPicker name="Hour" hour={edit @hour} class="inline"/>
         <button on.click={download()}><Icon name={icons.download}/>"Download the week"</button>
       </div>
     </header>

@@ -5,6 +5,7 @@ import ../rules/labels
 import ../rules/shelf { Saved }
 import ../state/desk
 import ../state/library
+import ./form_parts { FormFooter }
 
 pub view SaveDialog(on.close) {
   var typed = ""
@@ -24,12 +25,7 @@ pub view SaveDialog(on.close) {
       if @is_taken {
         <p class="alert warning">"This will replace the saved mix with that name."</p>
       }
-      <footer>
-        <button type="button" on.click={on.close()}>"Cancel"</button>
-        <button class="primary" disabled={@name.is_empty()}>
-          if @is_taken { "Replace" } else { "Save" }
-        </button>
-      </footer>
+      <FormFooter can_save={not @name.is_empty()} would_replace={@is_taken} on.cancel={on.close()}/>
     </form>
   </dialog.Dialog>
 }
