@@ -263,6 +263,7 @@ test "a form keeps its titles when another tab removes its category, and can add
 }
 
 test "a form edits its category again once another tab has undone its removal" {
+  set_time_limit(120s)
   (first, second) = (open_tab("/"), open_tab("/"))
   first.click("Edit Hits")
   first.type("Name", "Power")

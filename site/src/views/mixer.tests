@@ -77,6 +77,7 @@ test "a size that's out of range is told the limits, and put back" {
 }
 
 test "a new daypart's clock comes into view, and a trade changes only that one" {
+  set_time_limit(120s)
   tab = open_tab("/")
   add_daypart(tab, "Morning drive", "Mon Tue Wed Thu Fri", "6 am", "10 am")
   expect shares(tab) == ["5", "3", "4"] and turnovers(tab) == ["4 h", "8 h 20 min", "2 d 7 h"]

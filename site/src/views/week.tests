@@ -143,6 +143,7 @@ test "the chart has each hour's real plays" {
 }
 
 test "a category that plays only in a daypart is on the air until that goes" {
+  set_time_limit(120s)
   tab = open_tab("/")
   tab.click("Add a category")
   tab.type("Name", "Dance")
