@@ -83,8 +83,3 @@ pub fn usual_times(is_played: Bool) -> Text {
     "Never plays, since dayparts cover the week"
   }
 }
-
-// Names what a form's buttons would act on, when that may not be what it was opened on.
-pub fn at_stake(name: Str) -> Text {
-  "Saving replaces “{name}”, and removing takes “{name}” away."
-}

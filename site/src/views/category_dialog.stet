@@ -5,28 +5,18 @@ import ../rules/mix { Category, Color }
 import ../rules/rotation { max_songs }
 import ../rules/titles
 import ../state/desk
-import ../state/subject { subject }
-import ../words
-import ./form_parts { FormFooter }
+import ./subject_form { SubjectForm, subject }
 
-// A category is known here by its color, since another tab may move it while the form is open.
 pub view CategoryDialog(color: Color?, on.close) {
-  live own = subject(desk.current.categories.first_where(it => it.color == color))
-  live category = @own.found
-  live index = desk.current.categories.find_where(it => it.color == @category?.color)
-  live others = desk.current.categories.filter(it => it.color != @category?.color)
-  var opened = @category
-  var typed_name: Text = @category?.name else ""
-  var lines = @category.map(it => it.titles.join("\n")) else ""
+  live own = subject(desk.current.categories, Color.all.size, color.map(it => Int(it)))
+  var typed_name: Text = @own.found?.name else ""
+  var lines = @own.found.map(it => it.titles.join("\n")) else ""
   live name = labels.tidy(@typed_name)
   live listed = titles.parse(@lines)
-  live problem = labels.problem(@name, @listed, @others)
-  live has_room = @others.size < Color.all.size
-  live would_replace =
-    @category is some(now) and (now.name != @opened?.name or now.titles != @opened?.titles)
+  live problem = labels.problem(@name, @listed, @own.others)
 
   fn save() {
-    match @index {
+    match @own.index {
       some(at) => desk.relabel(at, @name, @listed)
       none => desk.add_category(@name, @listed)
     }
@@ -35,10 +25,14 @@ pub view CategoryDialog(color: Color?, on.close) {
   }
 
   <dialog.AlertDialog aria-label="Category" on.close={on.close()}>
-    <form on.submit={save()}>
-      <h2>
-        if @index is none { "Add a category" } else { "Edit category" }
-      </h2>
+    <SubjectForm
+      kind={:category}
+      own={@own}
+      fits={@problem is none}
+      why_not={warning(@problem)}
+      on.save={save()}
+      on.cancel={on.close()}
+    >
       <label>"Name" <input autofocus maxlength="30" value={edit @typed_name}/></label>
       <label>
         "Titles"
@@ -48,26 +42,11 @@ pub view CategoryDialog(color: Color?, on.close) {
           "With none, titles are made up."
         </small>
       </label>
-      if @listed.size <= max_songs { <Forecast category={@category} listed={@listed}/> }
-      if @problem is some(problem) and warning(problem) is some(why) {
-        <p class="alert danger" role="alert">{why}</p>
-      }
-      if not @has_room {
-        <p class="alert danger" role="alert">"The mix has no room for another category."</p>
-      }
-      if @would_replace and @category is some(now) {
-        <p class="alert warning" role="alert">
-          "Another tab has changed this category's name or titles, or put a new one in its place. "
-          {words.at_stake(now.name)}
-        </p>
-      } else if color is not none and @category is none {
-        <p class="alert warning" role="alert">
-          "Another tab has removed this category. Saving adds it again."
-        </p>
-      }
-      <FormFooter can_save={@problem is none and @has_room} would_replace={@would_replace} on.cancel={on.close()}/>
-    </form>
-    if @index is some(at) and not @others.is_empty() { <Removal index={at} on.close={on.close()}/> }
+      if @listed.size <= max_songs { <Forecast category={@own.found} listed={@listed}/> }
+    </SubjectForm>
+    if @own.index is some(at) and not @own.others.is_empty() {
+      <Removal index={at} on.close={on.close()}/>
+    }
   </dialog.AlertDialog>
 }
 
@@ -97,8 +76,8 @@ fn past_the_end(unplayed: [Text]) -> Text {
 }
 
 // A new form has no name yet, which isn't worth a warning.
-fn warning(problem: Problem) -> Text? {
-  match problem {
+fn warning(problem: Problem?) -> Text? {
+  match try problem {
     :no_name => none
     :name_taken => "Another category has that name."
     :too_many_titles(count) => "A list holds up to {max_songs} songs, and this has {count}."
