@@ -1,5 +1,5 @@
 // Plays the week as the ticket describes it, from queues, and compares every figure.
-import ./advice { Outcome }
+import ./listener_offers { ListenerOffer }
 import ./airplay
 import ./clock { Trade }
 import ./daypart { Times }
@@ -10,7 +10,7 @@ import ./log
 import ./mix { Mix }
 import ./repeats { LookBack }
 import ./samples
-import ./suggestions
+import ./chart_offers
 
 type Place = Int where 0 <= it <= 2
 type Songs = Int where 1 <= it <= 60
@@ -122,7 +122,7 @@ test "any dayparts give the week that queues do" (parts: Parts, songs: Songs, wa
   )
   expect rotation.copies_monday() == days.all(day => day == days[0])
 
-  for offer in suggestions.offers(rotation, way) {
+  for offer in chart_offers.of(rotation, way) {
     left = repeats_in(spins_of(station, owners, 0, offer.songs), way)
     expect left == offer.repeats and left < repeats_in(spins, way)
   }
@@ -177,7 +177,7 @@ test "a listener is offered the size that trying each in turn finds" (
   (_, now) = tally(lists, minutes)
 
   // The sizes are tried in the order that settles a tie.
-  var best: Outcome? = none, helpful = List<Int>()
+  var best: ListenerOffer? = none, helpful = List<Int>()
   for change in [-1, 1, -2, 2, -3, 3, -4, 4, -5, 5] {
     songs = sizes[place] + change
     if songs < 1 { continue }
@@ -192,11 +192,11 @@ test "a listener is offered the size that trying each in turn finds" (
       and stuck_in(after) <= stuck_in(before)
     if is_allowed and left < (best?.repeats else now) {
       percent = (F64(100 * left) / F64(heard)).round().to_int() else panic("they hear nothing")
-      best = Outcome { songs, repeats: left, percent }
+      best = ListenerOffer { songs, repeats: left, percent }
     }
   }
 
-  found = advice.of(station, place, habit, way)
+  found = listener_offers.of(station, place, habit, way)
   expect found.offer == best
   expect found.helpful.map(it => Int(it.songs)).sorted() == helpful.sorted()
 }

@@ -1,17 +1,17 @@
 // A size for the chosen list that gives a listener fewer repeats, or why there's none.
-import ../rules/advice { Outcome }
+import ../rules/listener_offers { ListenerOffer }
 import ../rules/diary { Diary }
 import ../rules/habits { Habit }
 import ../rules/repeats
 import ../rules/rotation { Rotation }
-import ../rules/suggestions { largest_near, smallest_near }
+import ../rules/chart_offers { largest_near, smallest_near }
 import ../state/desk
 import ../state/lens
 import ./offer_button { OfferButton }
-import ./sizes { costs_of }
+import ./chart_sizes { costs_of }
 
 pub view ListenerSize(habit: Habit, heard: Diary) {
-  live found = advice.of(desk.current, desk.selected, habit, lens.look_back)
+  live found = listener_offers.of(desk.current, desk.selected, habit, lens.look_back)
 
   // This takes the focus when the button that had it goes.
   <div class="advice" tabindex="-1">
@@ -28,14 +28,14 @@ pub view ListenerSize(habit: Habit, heard: Diary) {
   </div>
 }
 
-fn figures(heard: Diary, offer: Outcome) -> Text {
+fn figures(heard: Diary, offer: ListenerOffer) -> Text {
   counts = "{heard.repeats().with_commas()} → {offer.repeats.with_commas()}"
   "Their repeats: {counts} ({heard.percent_repeats()}% → {offer.percent}%)"
 }
 
-fn resized(outcome: Outcome) -> Rotation { Rotation { ..desk.rotation, songs: outcome.songs } }
+fn resized(offer: ListenerOffer) -> Rotation { Rotation { ..desk.rotation, songs: offer.songs } }
 
-fn why_no_size(heard_again: Int, helpful: [Outcome]) -> Text {
+fn why_no_size(heard_again: Int, helpful: [ListenerOffer]) -> Text {
   (name, songs) = (desk.category.name, desk.category.songs)
   if heard_again == 0 {
     return "They hear no repeats, so there's no size to suggest."

@@ -5,11 +5,11 @@ import ../state/desk
 import ../words
 
 // All that a button promises, and for which list.
-type Offer { color: Color, name: Text, songs: ListSize, figures: Text, turnover: Text }
+type ShownOffer { color: Color, name: Text, songs: ListSize, figures: Text, turnover: Text }
 
 // Offers a size for the chosen list. `figures` says what that would leave.
 pub view OfferButton(songs: ListSize, figures: Str, names_list: Bool = false, ...button) {
-  live offer = Offer {
+  live offer = ShownOffer {
     color: desk.category.color,
     name: desk.category.name,
     songs,
@@ -19,7 +19,7 @@ pub view OfferButton(songs: ListSize, figures: Str, names_list: Bool = false, ..
 
   // The offer can change before the click comes, since a press enters any size that's been typed,
   // and another tab may change the mix.
-  var pressed: Offer? = none
+  var pressed: ShownOffer? = none
 
   fn finish_press(is_by_pointer: Bool) {
     // A screen reader can click without pressing anything.

@@ -7,7 +7,7 @@ import ../state/desk
 import ../state/lens
 import ../words
 import ./follow { Follow }
-import ./sizes { Sizes }
+import ./chart_sizes { ChartSizes }
 import ./week_chart { WeekChart }
 
 pub view Week() {
@@ -41,7 +41,7 @@ pub view Week() {
       </hgroup>
       <WeekChart name={desk.category.name} rotation={desk.rotation} titles={desk.list}/>
       <Follow/>
-      <Sizes rotation={desk.rotation}/>
+      <ChartSizes rotation={desk.rotation}/>
     </tabs.Panel>
   </section>
 }

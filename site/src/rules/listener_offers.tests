@@ -4,12 +4,12 @@ import ./samples { first_mix, three_way }
 
 fn with_hits(songs: ListSize) -> Mix { three_way((5, songs), (3, 25), (4, 220)) }
 
-fn for_hits(mix: Mix, listener: Listener) -> Advice {
+fn for_hits(mix: Mix, listener: Listener) -> Findings {
   of(mix, 0, listener.usual_habit(), :day_before)
 }
 
-fn leaves(songs: ListSize, repeats: Int, percent: Int) -> Outcome? {
-  Outcome { songs, repeats, percent }
+fn leaves(songs: ListSize, repeats: Int, percent: Int) -> ListenerOffer? {
+  ListenerOffer { songs, repeats, percent }
 }
 
 test "each listener has a size of their own for the opening hits" {
@@ -36,18 +36,18 @@ test "a listener's own times are used, and one who hears no repeats is offered n
   weekdays = Habit { days: [0, 1, 2, 3, 4], spells }
   expect of(first_mix(), 0, weekdays, :day_before).offer == leaves(25, 0, 0)
   expect of(first_mix(), 0, Habit { days: [0], spells }, :day_before)
-    == Advice { offer: none, helpful: [] }
+    == Findings { offer: none, helpful: [] }
 }
 
 test "no size helps if the list gives them no repeats, or never plays" {
   mix = each(first_mix(), three_way((5, 20), (3, 25), (0, 2)))
   expect of(mix, 2, Listener.commuter.usual_habit(), :day_before)
-    == Advice { offer: none, helpful: [] }
+    == Findings { offer: none, helpful: [] }
 }
 
 test "a size that helps the listener isn't offered unless it lowers the count that's showing" {
-  advice = for_hits(with_hits(21), :commuter)
-  expect advice.offer is none and advice.helpful.last() == leaves(26, 16, 18)
+  found = for_hits(with_hits(21), :commuter)
+  expect found.offer is none and found.helpful.last() == leaves(26, 16, 18)
   expect of(with_hits(21), 0, Listener.commuter.usual_habit(), :whole_week).offer
     == leaves(26, 16, 18)
 }
@@ -55,10 +55,10 @@ test "a size that helps the listener isn't offered unless it lowers the count th
 // Counting any earlier day, 26 hits have 240 same-hour repeats. 29 and 31 would have 144, but all
 // on the day before, where 26 has none. 27 would have 240 again, and 28 has 168.
 test "if the best sizes would add same-hour repeats, the best of the others is offered" {
-  advice = of(with_hits(26), 0, Listener.office.usual_habit(), :whole_week)
-  expect advice.helpful.map(it => (Int(it.songs), it.repeats))
+  found = of(with_hits(26), 0, Listener.office.usual_habit(), :whole_week)
+  expect found.helpful.map(it => (Int(it.songs), it.repeats))
     == [(27, 240), (28, 239), (29, 238), (31, 236)]
-  expect advice.offer == leaves(28, 239, 57)
+  expect found.offer == leaves(28, 239, 57)
 }
 
 // One slot an hour is 168 plays, which someone who never switches off hears all of.

@@ -1,7 +1,7 @@
 import ./examples { steady }
 
 fn offered(rotation: Rotation, look_back: LookBack) -> List<(Int, Int)> {
-  offers(rotation, look_back).map(offer => (Int(offer.songs), Int(offer.repeats)))
+  of(rotation, look_back).map(offer => (Int(offer.songs), Int(offer.repeats)))
 }
 
 // A day has 120 turns. That moves a list of 19 or 21 on by 6 songs, which is more than an hour.

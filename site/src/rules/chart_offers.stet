@@ -1,4 +1,4 @@
-// Nearby list sizes, and which of them are worth changing to.
+// The sizes under the chart: how each nearby one would do, and which are worth changing to.
 import ./airplay { stuck_songs }
 import ./mix { Category, Mix }
 import ./repeats { LookBack }
@@ -8,8 +8,8 @@ import ./rotation { ListSize, Rotation, max_songs }
 pub const reach = 5
 const max_offers = 3
 
-// `repeats` is what the week would have with a list of this size.
-pub data Candidate { key songs: ListSize, repeats: Size }
+// A size that could be offered under the chart, with the same-hour repeats that it would leave.
+pub data ChartOffer { key songs: ListSize, repeats: Size }
 
 fn repeats_with(rotation: Rotation, songs: ListSize, look_back: LookBack) -> Size {
   repeats.count(Rotation { ..rotation, songs }, look_back)
@@ -19,7 +19,7 @@ pub fn smallest_near(songs: ListSize) -> ListSize { max(1, songs - reach) }
 pub fn largest_near(songs: ListSize) -> ListSize { min(max_songs, songs + reach) }
 
 // The present size and those on either side, from the smallest up.
-pub fn nearby(rotation: Rotation, look_back: LookBack) -> List<Candidate> {
+pub fn nearby(rotation: Rotation, look_back: LookBack) -> List<ChartOffer> {
   claim every it in result { it.repeats == repeats_with(rotation, it.songs, look_back) }
   claim every it in result { is_near(rotation, it.songs) }
   claim every songs: ListSize {
@@ -28,9 +28,9 @@ pub fn nearby(rotation: Rotation, look_back: LookBack) -> List<Candidate> {
     }
   }
 
-  var found = List<Candidate>()
+  var found = List<ChartOffer>()
   for songs in smallest_near(rotation.songs)..=largest_near(rotation.songs) {
-    found.push(Candidate { songs, repeats: repeats_with(rotation, songs, look_back) })
+    found.push(ChartOffer { songs, repeats: repeats_with(rotation, songs, look_back) })
   }
 
   found
@@ -49,7 +49,7 @@ pub fn is_better(rotation: Rotation, songs: ListSize, look_back: LookBack) -> Bo
 }
 
 // The sizes to offer. Those with the fewest repeats come first, and then the smallest changes.
-pub fn offers(rotation: Rotation, look_back: LookBack) -> List<Candidate> {
+pub fn of(rotation: Rotation, look_back: LookBack) -> List<ChartOffer> {
   claim every offer in result {
     resized = Rotation { ..rotation, songs: offer.songs }
     offer.repeats == repeats.count(resized, look_back)
@@ -83,14 +83,14 @@ pub proof fn offer_lowers_the_total(
   before: Mix,
   after: Mix,
   index: Size,
-  offer: Candidate,
+  offer: ChartOffer,
   look_back: LookBack,
 ) {
   require index < before.categories.size
 
   spec category = before.categories[index]
 
-  require offers(before.rotation(index), look_back).has(offer)
+  require of(before.rotation(index), look_back).has(offer)
   require after.categories
     == before.categories.with_item_at(index, Category { ..category, songs: offer.songs })
   require mix.has_same_clocks(before, after)

@@ -2,13 +2,13 @@
 import ../rules/airplay { stuck_songs }
 import ../rules/repeats { LookBack }
 import ../rules/rotation { Rotation }
-import ../rules/suggestions
+import ../rules/chart_offers
 import ../state/lens
 import ./offer_button { OfferButton }
 
-pub view Sizes(rotation: Rotation) {
+pub view ChartSizes(rotation: Rotation) {
   live count = repeats.count(rotation, lens.look_back)
-  live offers = suggestions.offers(rotation, lens.look_back)
+  live offers = chart_offers.of(rotation, lens.look_back)
 
   <div class="sizes">
     <div>
@@ -34,11 +34,11 @@ fn why_no_offer(rotation: Rotation, count: Int) -> Text {
     return "This list has no same-hour repeats, so there's nothing to suggest."
   }
 
-  lower = suggestions.nearby(rotation, lens.look_back)
+  lower = chart_offers.nearby(rotation, lens.look_back)
     .filter(it => it.repeats < count)
     .map(it => Rotation { ..rotation, songs: it.songs })
   if lower.is_empty() {
-    return "No size within {suggestions.reach} songs does better. Try trading a slot, or a much longer list."
+    return "No size within {chart_offers.reach} songs does better. Try trading a slot, or a much longer list."
   }
 
   "The sizes that lower this count would {costs_of(lower, rotation)}."
@@ -60,7 +60,7 @@ pub fn costs_of(lower: [Rotation], rotation: Rotation) -> Text {
 }
 
 view NearbyBars(rotation: Rotation) {
-  live nearby = suggestions.nearby(rotation, lens.look_back)
+  live nearby = chart_offers.nearby(rotation, lens.look_back)
   live tallest = max(1, @nearby.map(it => it.repeats).max() else 0)
 
   <ol class="bars">

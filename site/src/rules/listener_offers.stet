@@ -6,14 +6,14 @@ import ./log
 import ./mix { Category, Mix }
 import ./repeats { LookBack }
 import ./rotation { ListSize, Rotation }
-import ./suggestions { is_better, is_near, largest_near, smallest_near }
+import ./chart_offers { is_better, is_near, largest_near, smallest_near }
 
-// The listener's repeats over their whole week, if the list had this size.
-pub data Outcome { songs: ListSize, repeats: Int, percent: Int }
+// A size that could be offered to a listener, with the repeats that it would leave in their week.
+pub data ListenerOffer { songs: ListSize, repeats: Int, percent: Int }
 
 // `helpful` has each nearby size that gives them fewer repeats, from the smallest up, even those
 // that can't be offered.
-pub data Advice { offer: Outcome?, helpful: List<Outcome> }
+pub data Findings { offer: ListenerOffer?, helpful: List<ListenerOffer> }
 
 // Whether `after` is what `Mix.resize_list` claims to leave.
 spec fn is_resized(before: Mix, after: Mix, index: Size, songs: ListSize) -> Bool {
@@ -34,9 +34,9 @@ fn heard_with(mix: Mix, index: Size, songs: ListSize, habit: Habit) -> Diary {
 }
 
 // Whether these are just the nearby sizes that give the listener fewer repeats, with true figures.
-spec fn are_helpful(outcomes: [Outcome], mix: Mix, index: Size, habit: Habit) -> Bool {
+spec fn are_helpful(offers: [ListenerOffer], mix: Mix, index: Size, habit: Habit) -> Bool {
   now = diary.keep(habit, log.of_week(mix)).repeats()
-  are_true = every it in outcomes {
+  are_true = every it in offers {
     heard = heard_with(mix, index, it.songs, habit)
     is_near(mix.rotation(index), it.songs)
       and it.repeats == heard.repeats()
@@ -47,18 +47,18 @@ spec fn are_helpful(outcomes: [Outcome], mix: Mix, index: Size, habit: Habit) ->
   are_true and every songs: ListSize {
     if is_near(mix.rotation(index), songs)
         and heard_with(mix, index, songs, habit).repeats() < now {
-      any it in outcomes { it.songs == songs }
+      any it in offers { it.songs == songs }
     }
   }
 }
 
-fn helpful_sizes(mix: Mix, index: Size, habit: Habit) -> List<Outcome> {
+fn helpful_sizes(mix: Mix, index: Size, habit: Habit) -> List<ListenerOffer> {
   require index < mix.categories.size
   claim are_helpful(result, mix, index, habit)
 
   present = mix.categories[index].songs
   now = diary.keep(habit, log.of_week(mix)).repeats()
-  var helpful = List<Outcome>()
+  var helpful = List<ListenerOffer>()
   for songs in smallest_near(present)..=largest_near(present) {
     invariant every tried in smallest_near(present)..songs {
       if heard_with(mix, index, tried, habit).repeats() < now {
@@ -68,7 +68,11 @@ fn helpful_sizes(mix: Mix, index: Size, habit: Habit) -> List<Outcome> {
 
     heard = heard_with(mix, index, songs, habit)
     if heard.repeats() < now {
-      helpful.push(Outcome { songs, repeats: heard.repeats(), percent: heard.percent_repeats() })
+      helpful.push(ListenerOffer {
+        songs,
+        repeats: heard.repeats(),
+        percent: heard.percent_repeats(),
+      })
     }
   }
 
@@ -84,43 +88,41 @@ spec fn may_be_suggested(rotation: Rotation, songs: ListSize, look_back: LookBac
 }
 
 // The fewest repeats come first, then the smallest change, and then the smallest size.
-spec fn is_no_worse(one: Outcome, other: Outcome, present: ListSize) -> Bool {
+spec fn is_no_worse(one: ListenerOffer, other: ListenerOffer, present: ListSize) -> Bool {
   (change, other_change) = ((one.songs - present).abs(), (other.songs - present).abs())
   if one.repeats != other.repeats { return one.repeats < other.repeats }
   if change != other_change { change < other_change } else { one.songs <= other.songs }
 }
 
-// Whether this is the best of the outcomes that may be suggested, or none if none may be.
+// Whether this is the best of the offers that may be suggested, or none if none may be.
 spec fn is_best(
-  offer: Outcome?,
-  outcomes: [Outcome],
+  chosen: ListenerOffer?,
+  offers: [ListenerOffer],
   rotation: Rotation,
   look_back: LookBack,
 ) -> Bool {
-  best = offer
-    else return every it in outcomes { not may_be_suggested(rotation, it.songs, look_back) }
-  outcomes.has(best)
-    and may_be_suggested(rotation, best.songs, look_back)
-    and every it in outcomes {
-      if may_be_suggested(rotation, it.songs, look_back) { is_no_worse(best, it, rotation.songs) }
-    }
+  best = chosen
+    else return every it in offers { not may_be_suggested(rotation, it.songs, look_back) }
+  offers.has(best) and may_be_suggested(rotation, best.songs, look_back) and every it in offers {
+    if may_be_suggested(rotation, it.songs, look_back) { is_no_worse(best, it, rotation.songs) }
+  }
 }
 
-fn best_of(outcomes: [Outcome], rotation: Rotation, look_back: LookBack) -> Outcome? {
-  claim is_best(result, outcomes, rotation, look_back)
+fn best_of(offers: [ListenerOffer], rotation: Rotation, look_back: LookBack) -> ListenerOffer? {
+  claim is_best(result, offers, rotation, look_back)
 
-  outcomes
+  offers
     .sorted_by(it => (it.repeats, (it.songs - rotation.songs).abs(), it.songs))
     .first_where(it => is_better(rotation, it.songs, look_back))
 }
 
-pub fn of(mix: Mix, index: Size, habit: Habit, look_back: LookBack) -> Advice {
+pub fn of(mix: Mix, index: Size, habit: Habit, look_back: LookBack) -> Findings {
   require index < mix.categories.size
   claim are_helpful(result.helpful, mix, index, habit)
   claim is_best(result.offer, result.helpful, mix.rotation(index), look_back)
 
   helpful = helpful_sizes(mix, index, habit)
-  Advice { offer: best_of(helpful, mix.rotation(index), look_back), helpful }
+  Findings { offer: best_of(helpful, mix.rotation(index), look_back), helpful }
 }
 
 // Taking an offer leaves the listener just what it promised, which is fewer repeats, and lowers the
@@ -131,7 +133,7 @@ pub proof fn offer_keeps_its_promise(
   index: Size,
   habit: Habit,
   look_back: LookBack,
-  offer: Outcome,
+  offer: ListenerOffer,
 ) {
   require index < before.categories.size and of(before, index, habit, look_back).offer == offer
   require is_resized(before, after, index, offer.songs)
