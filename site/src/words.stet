@@ -1,6 +1,8 @@
 // How the page writes times and amounts.
 import ./rules/daypart { Times }
 import ./rules/habits { Day, Spell }
+import ./rules/offer_rule { Cost }
+import ./rules/repeats { LookBack }
 import ./rules/rotation { Rotation, days_in_week, hours_in_day }
 
 // A span such as "45 min", "8 h 20 min" or "2 d 7 h". From two days up, it's to the nearest hour.
@@ -83,3 +85,16 @@ pub fn usual_times(is_played: Bool) -> Text {
     "Never plays, since dayparts cover the week"
   }
 }
+
+// Ends a sentence such as "These sizes would …".
+pub fn costs(barring: [Cost], look_back: LookBack) -> Text {
+  barring
+    .map(cost => match cost {
+      :raises_other_count => "put more plays in the same hour as {look_back.other().label}"
+      :sticks_more_songs => "leave more songs at the same hour every day"
+    })
+    .join(", or ")
+}
+
+expect costs(Cost.all, :whole_week)
+  == "put more plays in the same hour as the day before, or leave more songs at the same hour every day"

@@ -1,22 +1,15 @@
 // The sizes under the chart: how each nearby one would do, and which are worth changing to.
-import ./airplay { stuck_songs }
 import ./mix { Category, Mix }
+import ./offer_rule {
+  is_better, is_near, largest_near, may_be_suggested, repeats_with, smallest_near,
+}
 import ./repeats { LookBack }
-import ./rotation { ListSize, Rotation, max_songs }
+import ./rotation { ListSize, Rotation }
 
-// A size is nearby if it adds or drops no more than this many songs.
-pub const reach = 5
 const max_offers = 3
 
 // A size that could be offered under the chart, with the same-hour repeats that it would leave.
 pub data ChartOffer { key songs: ListSize, repeats: Size }
-
-fn repeats_with(rotation: Rotation, songs: ListSize, look_back: LookBack) -> Size {
-  repeats.count(Rotation { ..rotation, songs }, look_back)
-}
-
-pub fn smallest_near(songs: ListSize) -> ListSize { max(1, songs - reach) }
-pub fn largest_near(songs: ListSize) -> ListSize { min(max_songs, songs + reach) }
 
 // The present size and those on either side, from the smallest up.
 pub fn nearby(rotation: Rotation, look_back: LookBack) -> List<ChartOffer> {
@@ -36,39 +29,18 @@ pub fn nearby(rotation: Rotation, look_back: LookBack) -> List<ChartOffer> {
   found
 }
 
-pub spec fn is_near(rotation: Rotation, songs: ListSize) -> Bool {
-  -5 <= songs - rotation.songs <= 5
-}
-
-// A size mustn't mend the count that's showing at the cost of the one that isn't, or of the songs
-// that are stuck at one hour all week.
-pub fn is_better(rotation: Rotation, songs: ListSize, look_back: LookBack) -> Bool {
-  repeats_with(rotation, songs, look_back) < repeats.count(rotation, look_back)
-    and LookBack.all.all(way => repeats_with(rotation, songs, way) <= repeats.count(rotation, way))
-    and stuck_songs(Rotation { ..rotation, songs }) <= stuck_songs(rotation)
-}
-
 // The sizes to offer. Those with the fewest repeats come first, and then the smallest changes.
 pub fn of(rotation: Rotation, look_back: LookBack) -> List<ChartOffer> {
   claim every offer in result {
-    resized = Rotation { ..rotation, songs: offer.songs }
-    offer.repeats == repeats.count(resized, look_back)
-      and offer.repeats < repeats.count(rotation, look_back)
-      and every way: LookBack { repeats.count(resized, way) <= repeats.count(rotation, way) }
+    is_near(rotation, offer.songs)
+      and may_be_suggested(rotation, offer.songs, look_back)
+      and offer.repeats == repeats.count(Rotation { ..rotation, songs: offer.songs }, look_back)
   }
 
-  // Taking an offer never leaves more songs at the same hour every day.
-  claim every offer in result {
-    stuck_songs(Rotation { ..rotation, songs: offer.songs }) <= stuck_songs(rotation)
-  }
-
-  claim every offer in result { is_near(rotation, offer.songs) }
   claim every songs: ListSize {
-    resized = Rotation { ..rotation, songs }
-    lowers = repeats.count(resized, look_back) < repeats.count(rotation, look_back)
-    raises = any way: LookBack { repeats.count(resized, way) > repeats.count(rotation, way) }
-    sticks = stuck_songs(resized) > stuck_songs(rotation)
-    if is_near(rotation, songs) and lowers and not raises and not sticks { not result.is_empty() }
+    if is_near(rotation, songs) and may_be_suggested(rotation, songs, look_back) {
+      not result.is_empty()
+    }
   }
 
   var better = nearby(rotation, look_back).filter(it => is_better(rotation, it.songs, look_back))

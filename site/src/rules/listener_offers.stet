@@ -1,12 +1,11 @@
 // Which nearby size of one list would spare one listener the most repeats.
-import ./airplay { stuck_songs }
 import ./diary { Diary }
 import ./habits { Habit }
 import ./log
 import ./mix { Category, Mix }
+import ./offer_rule { is_better, is_near, largest_near, may_be_suggested, smallest_near }
 import ./repeats { LookBack }
 import ./rotation { ListSize, Rotation }
-import ./chart_offers { is_better, is_near, largest_near, smallest_near }
 
 // A size that could be offered to a listener, with the repeats that it would leave in their week.
 pub data ListenerOffer { songs: ListSize, repeats: Int, percent: Int }
@@ -77,14 +76,6 @@ fn helpful_sizes(mix: Mix, index: Size, habit: Habit) -> List<ListenerOffer> {
   }
 
   helpful
-}
-
-// The rule for any suggested size, whoever it's for.
-spec fn may_be_suggested(rotation: Rotation, songs: ListSize, look_back: LookBack) -> Bool {
-  resized = Rotation { ..rotation, songs }
-  repeats.count(resized, look_back) < repeats.count(rotation, look_back)
-    and stuck_songs(resized) <= stuck_songs(rotation)
-    and every way: LookBack { repeats.count(resized, way) <= repeats.count(rotation, way) }
 }
 
 // The fewest repeats come first, then the smallest change, and then the smallest size.

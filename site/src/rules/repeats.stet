@@ -11,6 +11,10 @@ pub table LookBack | days: Size | label: Str {
   whole_week       | 6          | "any earlier day"
 }
 
+pub fn LookBack.other(self) -> LookBack {
+  if self == :day_before { :whole_week } else { :day_before }
+}
+
 // What a repeat is, as someone would find it by reading the log.
 pub spec fn is_repeat_in(plays: [Play], play: Play, look_back: LookBack) -> Bool {
   any earlier in plays {

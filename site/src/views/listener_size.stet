@@ -1,14 +1,12 @@
 // A size for the chosen list that gives a listener fewer repeats, or why there's none.
-import ../rules/listener_offers { ListenerOffer }
 import ../rules/diary { Diary }
 import ../rules/habits { Habit }
-import ../rules/repeats
-import ../rules/rotation { Rotation }
-import ../rules/chart_offers { largest_near, smallest_near }
+import ../rules/listener_offers { ListenerOffer }
+import ../rules/offer_rule { largest_near, smallest_near }
 import ../state/desk
 import ../state/lens
+import ../words
 import ./offer_button { OfferButton }
-import ./chart_sizes { costs_of }
 
 pub view ListenerSize(habit: Habit, heard: Diary) {
   live found = listener_offers.of(desk.current, desk.selected, habit, lens.look_back)
@@ -33,8 +31,6 @@ fn figures(heard: Diary, offer: ListenerOffer) -> Text {
   "Their repeats: {counts} ({heard.percent_repeats()}% → {offer.percent}%)"
 }
 
-fn resized(offer: ListenerOffer) -> Rotation { Rotation { ..desk.rotation, songs: offer.songs } }
-
 fn why_no_size(heard_again: Int, helpful: [ListenerOffer]) -> Text {
   (name, songs) = (desk.category.name, desk.category.songs)
   if heard_again == 0 {
@@ -50,11 +46,12 @@ fn why_no_size(heard_again: Int, helpful: [ListenerOffer]) -> Text {
     return "No size {sizes} leaves them fewer than {heard_again.with_noun("repeat", "repeats")}."
   }
 
-  count = repeats.count(desk.rotation, lens.look_back)
-  lower = helpful.map(resized).filter(it => repeats.count(it, lens.look_back) < count)
-  if lower.is_empty() {
-    return "A nearby size for {name} would help them, but isn't suggested, since it wouldn't reduce same-hour repeats."
+  costs = offer_rule.costs_of(desk.rotation, helpful.map(it => it.songs), lens.look_back)
+  why: Text = if costs.is_empty() {
+    "wouldn't reduce same-hour repeats"
+  } else {
+    "would {words.costs(costs, lens.look_back)}"
   }
 
-  "A nearby size for {name} would help them, but isn't suggested, since it would {costs_of(lower, desk.rotation)}."
+  "A nearby size for {name} would help them, but isn't suggested, since it {why}."
 }
