@@ -13,6 +13,4 @@ h3 { font-size: 0.9rem }
 .current .songs { background: var(--foreground); color: var(--card) }
 
 .offers { display: flex; flex-wrap: wrap; gap: 0.5rem }
-.offer { display: grid; flex: 1 0 auto; place-content: center start; gap: 0.1rem; padding: 0.6rem 0.75rem; border: 1px solid transparent; border-radius: 0.7rem; background: var(--success-soft); text-align: start; white-space: nowrap }
-.offer:hover { border-color: var(--success-mark) }
 .no-offer { display: grid; flex: 1; place-content: center; margin: 0; padding: 0.75rem 1.5rem; border-radius: 0.7rem; background: var(--muted); color: var(--muted-foreground) }

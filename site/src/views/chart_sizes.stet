@@ -23,7 +23,7 @@ pub view ChartSizes(rotation: Rotation) {
       <div class="offers">
         for offer in @offers {
           figures = "Repeats: {@count.with_commas()} → {offer.repeats.with_commas()}"
-          <OfferButton class="plain offer" songs={offer.songs} figures={figures}/>
+          <OfferButton songs={offer.songs} figures={figures}/>
         }
         if @offers.is_empty() {
           <p class="no-offer">{why_no_offer(rotation, @count, @nearby)}</p>

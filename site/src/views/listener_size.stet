@@ -14,12 +14,7 @@ pub view ListenerSize(habit: Habit, heard: Diary) {
   // This takes the focus when the button that had it goes.
   <div class="advice" tabindex="-1">
     if @found.offer is some(offer) {
-      <OfferButton
-        class="plain"
-        songs={offer.songs}
-        figures={figures(heard, offer)}
-        names_list={true}
-      />
+      <OfferButton songs={offer.songs} figures={figures(heard, offer)} is_for_listener={true}/>
     } else {
       <p>{why_no_size(heard.repeats(), @found.helpful)}</p>
     }

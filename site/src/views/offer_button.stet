@@ -8,7 +8,7 @@ import ../words
 type ShownOffer { color: Color, name: Text, songs: ListSize, figures: Text, turnover: Text }
 
 // Offers a size for the chosen list. `figures` says what that would leave.
-pub view OfferButton(songs: ListSize, figures: Str, names_list: Bool = false, ...button) {
+pub view OfferButton(songs: ListSize, figures: Str, is_for_listener: Bool = false) {
   live offer = ShownOffer {
     color: desk.category.color,
     name: desk.category.name,
@@ -29,14 +29,16 @@ pub view OfferButton(songs: ListSize, figures: Str, names_list: Bool = false, ..
   }
 
   <button
+    class="plain"
+    class.offer={not is_for_listener}
+    class.for-listener={is_for_listener}
     on.pointerdown={@pressed = @offer}
     on.keydown={if event.key is (" " | "Enter") and not event.repeat { @pressed = @offer }}
     on.click={finish_press(event.click_count > 0)}
-    ...
   >
     <strong>
       "Use {@offer.songs.with_noun("song", "songs")}"
-      if names_list { " in {@offer.name}" }
+      if is_for_listener { " in {@offer.name}" }
     </strong>
     <span>{@offer.figures}</span>
     <small>"Back every {@offer.turnover}"</small>
