@@ -1,5 +1,5 @@
 // The sizes under the chart: how each nearby one would do, and which are worth changing to.
-import ./mix { Category, Mix }
+import ./mix { Mix, is_resized, resizing_changes_one_rotation }
 import ./offer_rule {
   is_better, is_near, largest_near, may_be_suggested, repeats_with, smallest_near,
 }
@@ -49,8 +49,7 @@ pub fn of(rotation: Rotation, look_back: LookBack) -> List<ChartOffer> {
   better
 }
 
-// Taking an offer lowers the whole week's total by just what it promised. `after` is what
-// `Mix.resize_list` claims to leave.
+// Taking an offer lowers the whole week's total by just what it promised.
 pub proof fn offer_lowers_the_total(
   before: Mix,
   after: Mix,
@@ -58,25 +57,13 @@ pub proof fn offer_lowers_the_total(
   offer: ChartOffer,
   look_back: LookBack,
 ) {
-  require index < before.categories.size
-
-  spec category = before.categories[index]
-
-  require of(before.rotation(index), look_back).has(offer)
-  require after.categories
-    == before.categories.with_item_at(index, Category { ..category, songs: offer.songs })
-  require mix.has_same_clocks(before, after)
+  require index < before.categories.size and of(before.rotation(index), look_back).has(offer)
+  require is_resized(before, after, index, offer.songs)
 
   spec cleared = repeats.count(before.rotation(index), look_back) - offer.repeats
   claim cleared > 0
     and repeats.total(after, look_back) == repeats.total(before, look_back) - cleared
 
-  spec resized = Rotation { ..before.rotation(index), songs: offer.songs }
-  prove every at in 0..before.categories.size {
-    after.rotation(at).pace == before.rotation(at).pace
-  } by {
-    mix.pace_is_kept(before, after, at)
-  }
-
-  prove after.rotations() == before.rotations().with_item_at(index, resized)
+  // Only this list's rotation changes, so the total falls with its count.
+  resizing_changes_one_rotation(before, after, index, offer.songs)
 }

@@ -2,7 +2,7 @@
 import ./diary { Diary }
 import ./habits { Habit }
 import ./log
-import ./mix { Category, Mix }
+import ./mix { Mix, is_resized, resizing_changes_one_rotation }
 import ./offer_rule { is_better, is_near, largest_near, may_be_suggested, smallest_near }
 import ./repeats { LookBack }
 import ./rotation { ListSize, Rotation }
@@ -13,13 +13,6 @@ pub data ListenerOffer { songs: ListSize, repeats: Int, percent: Int }
 // `helpful` has each nearby size that gives them fewer repeats, from the smallest up, even those
 // that can't be offered.
 pub data Findings { offer: ListenerOffer?, helpful: List<ListenerOffer> }
-
-// Whether `after` is what `Mix.resize_list` claims to leave.
-spec fn is_resized(before: Mix, after: Mix, index: Size, songs: ListSize) -> Bool {
-  resized = Category { ..before.categories[index], songs }
-  after.categories == before.categories.with_item_at(index, resized)
-    and mix.has_same_clocks(before, after)
-}
 
 fn heard_with(mix: Mix, index: Size, songs: ListSize, habit: Habit) -> Diary {
   require index < mix.categories.size
@@ -136,12 +129,5 @@ pub proof fn offer_keeps_its_promise(
   claim repeats.total(after, look_back) < repeats.total(before, look_back)
 
   // Only this list's rotation changes, so the total falls with its count.
-  spec resized = Rotation { ..before.rotation(index), songs: offer.songs }
-  prove every at in 0..before.categories.size {
-    after.rotation(at).pace == before.rotation(at).pace
-  } by {
-    mix.pace_is_kept(before, after, at)
-  }
-
-  prove after.rotations() == before.rotations().with_item_at(index, resized)
+  resizing_changes_one_rotation(before, after, index, offer.songs)
 }

@@ -194,7 +194,7 @@ fn Mix.shares_of(self, index: Size) -> List<Share> {
 }
 
 // A list's pace goes by the clocks alone.
-pub proof fn pace_is_kept(before: Mix, after: Mix, index: Size) {
+proof fn pace_is_kept(before: Mix, after: Mix, index: Size) {
   require has_same_clocks(before, after) and index < before.categories.size
   claim after.rotation(index).pace == before.rotation(index).pace
 
@@ -219,17 +219,36 @@ pub fn Mix.trade(edit self, owner: Size?, trade: Trade) {
   if owner is some(index) { @dayparts[index].clock.trade(trade) } else { @usual.trade(trade) }
 }
 
-pub spec fn has_same_clocks(before: Mix, after: Mix) -> Bool {
+spec fn has_same_clocks(before: Mix, after: Mix) -> Bool {
   after.usual == before.usual and after.dayparts == before.dayparts
+}
+
+// One list has this size, and all else is as it was.
+pub spec fn is_resized(before: Mix, after: Mix, index: Size, songs: ListSize) -> Bool {
+  resized = Category { ..before.categories[index], songs }
+  after.categories == before.categories.with_item_at(index, resized)
+    and has_same_clocks(before, after)
 }
 
 pub fn Mix.resize_list(edit self, index: Size, songs: ListSize) {
   require index < @categories.size
-  spec before = old @categories
-  claim @categories == before.with_item_at(index, Category { ..before[index], songs })
-  claim has_same_clocks(old self, self)
+  claim is_resized(old self, self, index, songs)
 
   @categories[index].songs = songs
+}
+
+// Resizing a list changes the size of its rotation, and nothing else about any rotation.
+pub proof fn resizing_changes_one_rotation(before: Mix, after: Mix, index: Size, songs: ListSize) {
+  require index < before.categories.size and is_resized(before, after, index, songs)
+
+  spec resized = Rotation { ..before.rotation(index), songs }
+  claim after.rotations() == before.rotations().with_item_at(index, resized)
+
+  prove every at in 0..before.categories.size {
+    after.rotation(at).pace == before.rotation(at).pace
+  } by {
+    pace_is_kept(before, after, at)
+  }
 }
 
 // A different number of titles resizes the list to hold them.
