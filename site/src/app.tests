@@ -3,7 +3,10 @@ import test_tabs { css, open_tab }
 import ./rules/examples { morning_drive, on, with_daypart }
 import ./rules/mix { Color, Mix, Written, WrittenCategory }
 import ./rules/samples
-import ./steps { open_with, shares, trade, turnovers }
+import ./steps {
+  add_category, add_daypart, category_names, change_days, chosen_names, compared_names, open_with,
+  remove_category, shares, store_mix, trade, turnovers,
+}
 
 with test_tabs
 
@@ -25,11 +28,9 @@ test "changes are undone and redone one at a time, by the buttons or the keys" {
 
 test "undoing the category in view shows the first one instead" {
   tab = open_tab("/")
-  tab.click("Add a category")
-  tab.type("Name", "Local")
-  tab.click("Save")
+  add_category(tab, "Local")
   tab.click("Undo")
-  expect tab.texts(css(".strip.selected .name")) == ["Hits"] and tab.count(css(".play")) == 840
+  expect chosen_names(tab) == ["Hits"] and tab.count(css(".play")) == 840
 }
 
 test "the mix outlasts a reload" {
@@ -50,10 +51,9 @@ test "a form stays with its category when another tab removes the one above" {
   (first, second) = (open_tab("/"), open_tab("/"))
   first.click("Edit New songs")
   first.type("Name", "Fresh")
-  second.click("Edit Hits")
-  second.click("Remove, and give its slots to Oldies")
+  remove_category(second, "Hits", "Oldies")
   first.click("Save")
-  expect first.texts(css(".strip .name")) == ["Fresh", "Oldies"]
+  expect category_names(first) == ["Fresh", "Oldies"]
 }
 
 test "a stored mix is used only if it fills its hour" {
@@ -81,9 +81,9 @@ test "a mix that was saved with a link's bad names is mended, and the other save
   mixes = `{"name":"Good","mix":` + good + `},{"name":"Bad","mix":` + bad + `}`
   tab.store(:local, "saved mixes", `{"mixes":[` + mixes + `]}`)
   tab.reload()
-  expect tab.texts(css(".scores .mix strong")) == ["Current mix", "Good", "Bad"]
+  expect compared_names(tab) == ["Current mix", "Good", "Bad"]
   tab.click("Open Bad")
-  expect tab.texts(css(".strip .name")) == ["Hits", "hits (2)", "Unnamed"]
+  expect category_names(tab) == ["Hits", "hits (2)", "Unnamed"]
 }
 
 test "stored text that isn't a mix is set aside at the next save" {
@@ -98,13 +98,11 @@ test "stored text that isn't a mix is set aside at the next save" {
 
 test "a daypart's days are stored as flags, and a listener's as numbers" {
   tab = open_tab("/")
-  steps.add_daypart(tab, "Late", "Sun Tue", "11 pm", "2 am")
+  add_daypart(tab, "Late", "Sun Tue", "11 pm", "2 am")
   late = `{"letter":"a","name":"Late","times":{"days":[false,true,false,false,false,false,true],"from":23,"to":2},"clock":{"slots":12,"shares":[5,3,4]}}`
   expect tab.stored(:local, "mix")?.ends_with(`"dayparts":[` + late + `]}`) == true
 
-  tab.click("Change times")
-  for day in ["Sun", "Tue"] { tab.click(css("dialog label", text: day)) }
-  tab.click("Save")
+  change_days(tab, "Sun Tue")
   expect tab.stored(:local, "audience")
     == `{"changed":[["commuter",{"days":[0,2,3,4,6],"spells":[{"from":450,"to":495},{"from":1035,"to":1080}]}]]}`
 }
@@ -142,7 +140,7 @@ fn largest_mix() -> Mix {
 test "the largest mix fits a phone, a tablet and a laptop" {
   set_time_limit(120s)
   tab = open_tab("/")
-  tab.store(:local, "mix", json.encode(largest_mix()))
+  store_mix(tab, largest_mix())
   expect tab.count(css(".play.repeat")) == 6 * 24 * 15
   for width in [360, 768, 1024, 1440] {
     tab.resize(width, 800)
@@ -172,7 +170,7 @@ fn most_dayparts() -> Mix {
 test "the most dayparts fit a phone, a tablet and a laptop" {
   set_time_limit(120s)
   tab = open_tab("/")
-  tab.store(:local, "mix", json.encode(most_dayparts()))
+  store_mix(tab, most_dayparts())
   tab.type("Clock", most_dayparts().dayparts[5].name)
   for width in [360, 768, 1024, 1440] {
     tab.resize(width, 800)

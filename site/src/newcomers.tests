@@ -1,11 +1,10 @@
 // Whatever another tab removes, adds, renames or undoes, a form changes only its own category or
 // daypart, or else one that it has named.
-import json
-import test_tabs { BrowserTab, css }
+import test_tabs { css }
 import ./rules/examples { on }
 import ./rules/mix { Mix }
 import ./rules/samples
-import ./steps { open_with, stored_mix }
+import ./steps { alerts, open_with, store_mix, stored_mix, type_titles }
 
 with test_tabs
 
@@ -93,10 +92,6 @@ fn history(kind: Kind, steps: [Step]) -> List<Truth> {
 // A tab that the browser has put to sleep hears only the last change, or none at all.
 type Hearing = each_change | the_last | nothing
 
-fn says(tab: BrowserTab, words: Str) -> Bool {
-  tab.texts(css("dialog .alert")).any(alert => alert.contains(words))
-}
-
 test "a form saves or removes only its own, unless it has named another" (
   kind: Kind,
   steps: Steps,
@@ -106,8 +101,7 @@ test "a form saves or removes only its own, unless it has named another" (
   set_time_limit(240s)
   tab = open_with(starting_mix())
   if kind == :category {
-    tab.click("Edit Hits")
-    tab.type(css("textarea"), "Song 0")
+    type_titles(tab, "Hits", "Song 0")
   } else {
     tab.click("Edit the daypart Hits")
     tab.type("End", "7 am")
@@ -116,14 +110,16 @@ test "a form saves or removes only its own, unless it has named another" (
   (stored, hears_each) = (history(kind, steps), hearing == :each_change)
   tab.hide()
   for it in stored[if hears_each { 0 } else { stored.size - 1 }..] {
-    tab.store(:local, "mix", json.encode(it.mix), is_heard: hearing != :nothing)
+    store_mix(tab, it.mix, is_heard: hearing != :nothing)
   }
 
   tab.show()
   Truth { mix: theirs, is_own } = stored[stored.size - 1]
   target = if is_own or not hears_each { kind.in_place(theirs) } else { none }
-  expect says(tab, "has removed") == (target is none)
-  if target is some(at) and not is_own { expect says(tab, "“{kind.name_at(theirs, at)}”") }
+  expect alerts(tab).any(it => it.contains("has removed")) == (target is none)
+  if target is some(at) and not is_own {
+    expect alerts(tab).any(it => it.contains("“{kind.name_at(theirs, at)}”"))
+  }
 
   remove = css(".removal button:first-child, dialog footer .ghost")
   expect tab.count(remove) == Int(target is not none)
@@ -146,7 +142,7 @@ test "a form that slept through another tab's work doesn't save the old mix over
   var theirs = starting_mix()
   _ = theirs.add_category("Jazz", ["Naima"])
   tab.hide()
-  tab.store(:local, "mix", json.encode(theirs), is_heard: false)
+  store_mix(tab, theirs, is_heard: false)
   tab.show()
   tab.click("Save")
   expect stored_mix(tab) == theirs

@@ -1,11 +1,10 @@
 // Whatever happens while a suggested size is being pressed, the press takes the offer that showed
 // when it began, or else nothing.
-import json
 import test_tabs { BrowserTab, css }
 import ./rules/clock { Trade }
 import ./rules/mix { Mix }
 import ./rules/samples
-import ./steps { list_sizes, open_with, set_songs }
+import ./steps { chosen_names, list_sizes, open_with, set_songs, store_mix, turnovers }
 
 with test_tabs
 
@@ -19,13 +18,13 @@ table Button   | selector: Str               | songs: Int {
 
 // All that the button offers, and for which list.
 fn offer(tab: BrowserTab, button: Button) -> List<Text> {
-  tab.texts(css(".strip.selected .name")) + tab.texts(css(button.selector))
+  chosen_names(tab) + tab.texts(css(button.selector))
 }
 
 fn expect_taken(tab: BrowserTab, button: Button, shown: Str, sizes_before: [Text]) {
   expect shown.starts_with("Use {button.songs} songs")
   expect list_sizes(tab) == ["{button.songs}"] + sizes_before[1..]
-  expect shown.ends_with("Back every {tab.texts(css(".turnover"))[0]}")
+  expect shown.ends_with("Back every {turnovers(tab)[0]}")
   expect shown.contains(match button {
     :for_week => "→ {tab.count(css(".play.repeat"))} "
     :for_listener => "→ {tab.count(css(".discs .again"))} ("
@@ -68,7 +67,7 @@ test "a press that enters a typed size takes the offer only if that leaves it as
   set_songs(tab, list, typed)
   (entered, is_kept) = (list_sizes(tab), offer(tab, button) == shown)
 
-  tab.store(:local, "mix", json.encode(twin_lists()))
+  store_mix(tab, twin_lists())
   tab.reload()
   tab.type("Songs in {list}", typed)
   presser.hold(tab, css(button.selector))
@@ -103,7 +102,7 @@ test "a press that's held while another tab changes the mix takes the offer only
   tab = open_with(twin_lists())
   shown = offer(tab, button)
   presser.hold(tab, css(button.selector))
-  tab.store(:local, "mix", json.encode(change.made()))
+  store_mix(tab, change.made())
   (changed, is_kept) = (list_sizes(tab), offer(tab, button) == shown)
   expect is_kept == (change == :resize_oldies)
 

@@ -1,11 +1,10 @@
 // Whatever another tab does to the mix, neither tab's work is lost without a word.
-import json
 import test_tabs { css }
 import ./rules/clock { Trade }
 import ./rules/examples { on }
 import ./rules/mix { Mix }
 import ./rules/samples
-import ./steps { open_with, stored_mix, type_daypart }
+import ./steps { alerts, open_with, store_mix, stored_mix, type_daypart }
 
 with test_tabs
 
@@ -51,10 +50,10 @@ test "a form saves beside another tab's change, or else keeps what was typed and
   tab.type("Name", "Mine")
   tab.type(css("textarea"), "My song")
   var expected = change.made()
-  tab.store(:local, "mix", json.encode(expected))
+  store_mix(tab, expected)
 
   is_stopped = if is_adding { change.stops_adding } else { change.stops_editing }
-  expect tab.count(css("dialog .alert")) == Int(is_stopped)
+  expect alerts(tab).size == Int(is_stopped)
   expect tab.value(css("textarea")) == "My song"
   if not is_stopped {
     tab.click("Save")
@@ -123,10 +122,10 @@ test "a daypart's form saves beside another tab's change, or else keeps what was
   }
 
   var expected = change.made()
-  tab.store(:local, "mix", json.encode(expected))
+  store_mix(tab, expected)
 
   is_stopped = if is_adding { change.stops_adding } else { change.stops_editing }
-  expect tab.count(css("dialog .alert")) == Int(is_stopped)
+  expect alerts(tab).size == Int(is_stopped)
   expect tab.value("Name") == "Mine" and tab.value("End") == if is_adding { "0" } else { "23" }
   if not is_stopped {
     tab.click("Save")

@@ -38,7 +38,7 @@ pub fn with_daypart(take mix: Mix, name: Str, times: Times, shares: [Int]) -> Mi
   }
 }
 
-// These are the ticket's cases 2, 4, 5 and 7.
+// Each of these is the opening mix with one daypart.
 pub fn morning_drive() -> Mix {
   with_daypart(samples.first_mix(), "Morning drive", on(weekdays, 6, 10), [4, 3, 1])
 }

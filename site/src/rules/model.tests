@@ -1,4 +1,4 @@
-// Plays the week as the ticket describes it, from queues, and compares every figure.
+// A slow model, which plays the week from queues by README.md's rules, and compares every figure.
 import ./listener_offers { ListenerOffer }
 import ./airplay
 import ./clock { Trade }

@@ -1,15 +1,19 @@
-import test_tabs { open_tab }
+import test_tabs { BrowserTab, open_tab }
 import ../rules/examples { morning_drive }
-import ../steps { expect_morning_drive, open_with, shares, trade }
+import ../steps { clocks, expect_morning_drive, open_with, shares, trade }
 
 with test_tabs
+
+fn link_from(sender: BrowserTab) -> Text {
+  sender.click("Copy link")
+  copied = sender.copied() else panic("nothing was copied")
+  "/#{copied.cut('#').1 else panic("the link has no mix")}"
+}
 
 fn link_to_a_changed_mix() -> Text {
   sender = open_tab("/", browser: "sender")
   trade(sender, "More slots for New songs", "Take a slot from Oldies")
-  sender.click("Copy link")
-  copied = sender.copied() else panic("nothing was copied")
-  "/#{copied.cut('#').1 else panic("the link has no mix")}"
+  link_from(sender)
 }
 
 test "a link opens the mix in another browser, and asks only once" {
@@ -33,11 +37,8 @@ test "a link that's cut short says so" {
 }
 
 test "a link brings the dayparts to a fresh browser" {
-  sender = open_with(morning_drive())
-  sender.click("Copy link")
-  copied = sender.copied() else panic("nothing was copied")
-  tab = open_tab("/#{copied.cut('#').1 else panic("the link has no mix")}", browser: "fresh")
-  expect steps.clocks(tab) == ["Usual hour"]
+  tab = open_tab(link_from(open_with(morning_drive())), browser: "fresh")
+  expect clocks(tab) == ["Usual hour"]
   tab.click("Open it")
   expect_morning_drive(tab)
 }

@@ -1,25 +1,15 @@
-import json
 import test_tabs { BrowserTab, css, open_tab }
 import ../rules/samples
-import ../steps { open_with, set_songs, shares, trade, turnovers }
+import ../steps {
+  add_category, alerts, category_names, chosen_names, download_week, open_with, remove_category,
+  set_songs, set_titles, shares, store_mix, trade, turnovers, type_category, type_titles,
+}
 
 with test_tabs
 
-fn type_titles(tab: BrowserTab, category: Str, lines: Str) {
-  tab.click("Edit {category}")
-  tab.type(css("textarea"), lines)
-}
-
-fn add(tab: BrowserTab, name: Str) {
-  tab.click("Add a category")
-  tab.type("Name", name)
-  tab.click("Save")
-}
-
 test "pasted titles become the list, and outlast a change of size or name" {
   tab = open_tab("/")
-  type_titles(tab, "Hits", " Jolene\n\nRespect \nHelp!\n")
-  tab.click("Save")
+  set_titles(tab, "Hits", " Jolene\n\nRespect \nHelp!\n")
   options = css("[aria-label='Song to follow'] option")
   expect tab.texts(options) == ["1. Jolene", "2. Respect", "3. Help!"]
 
@@ -41,8 +31,7 @@ fn numbered(from: Int, to: Int) -> Text {
 test "the form says that a title which is swapped in at the end of a shrunken list won't play" {
   set_time_limit(120s)
   tab = open_tab("/")
-  type_titles(tab, "Hits", numbered(1, 20))
-  tab.click("Save")
+  set_titles(tab, "Hits", numbered(1, 20))
   tab.click(css(".offer strong", text: "Use 19 songs"))
   type_titles(tab, "Hits", "{numbered(2, 20)}\nNew Release")
   expect tab.is_enabled("Save")
@@ -54,8 +43,7 @@ test "the form says that a title which is swapped in at the end of a shrunken li
   tab.type(css("textarea"), "{numbered(3, 20)}\nNew Release")
   expect forecast(tab) == ["The list will have 19 songs."]
   tab.click("Save")
-  tab.click("Download the week")
-  first_play = tab.downloads()[0].text().lines().first_where(it => it.contains("New Release"))
+  first_play = download_week(tab).lines().first_where(it => it.contains("New Release"))
   expect first_play == "Mon,03:35,Hits,New Release,no,Usual hour"
 }
 
@@ -69,8 +57,7 @@ test "the form says that one title would cut a long list to one song" {
 
 test "the form counts the titles past a shrunken list's end, until another line resizes it" {
   tab = open_tab("/")
-  type_titles(tab, "Hits", "A\nB\nC\nD\nE")
-  tab.click("Save")
+  set_titles(tab, "Hits", "A\nB\nC\nD\nE")
   set_songs(tab, "Hits", "2")
   tab.click("Edit Hits")
   expect forecast(tab) == [
@@ -115,9 +102,7 @@ test "the form foretells the list, whatever its size and its titles before and a
 test "the form foretells the list of a new category too" {
   typed = each("", "A\nB")
   tab = open_tab("/")
-  tab.click("Add a category")
-  tab.type("Name", "Local")
-  tab.type(css("textarea"), typed)
+  type_category(tab, "Local", titles: typed)
   expect_true_forecast(tab, typed, none)
 }
 
@@ -129,7 +114,7 @@ test "the form foretells the list after another tab has retitled and shrunk it, 
   mix.relabel(0, "Hits", ["X", "Y", "Z"])
   mix.resize_list(0, 2)
   if is_removed { mix.remove_category(0, 1) }
-  tab.store(:local, "mix", json.encode(mix))
+  store_mix(tab, mix)
   expect_true_forecast(tab, typed, if is_removed { none } else { 2 })
 }
 
@@ -167,7 +152,7 @@ test "a name can't be blank or taken, and a form that's left is forgotten" {
 
 test "a new category is off the air until it's given a slot" {
   tab = open_tab("/")
-  add(tab, "Local")
+  add_category(tab, "Local")
   expect shares(tab) == ["5", "3", "4", "0"] and tab.is_visible("This list is off the air")
   trade(tab, "More slots for Local", "Take a slot from Hits")
   expect shares(tab) == ["4", "3", "4", "1"] and turnovers(tab)[3] == "31 h"
@@ -175,17 +160,15 @@ test "a new category is off the air until it's given a slot" {
 
 test "there can be six categories" {
   tab = open_tab("/")
-  for name in ["Local", "Soul", "Live"] { add(tab, name) }
+  for name in ["Local", "Soul", "Live"] { add_category(tab, name) }
   expect shares(tab).size == 6 and not tab.is_visible("Add a category")
 }
 
 test "removing categories keeps the hour full, and the last one stays" {
   tab = open_tab("/")
-  tab.click("Edit Hits")
-  tab.click("Remove, and give its slots to Oldies")
-  expect shares(tab) == ["3", "9"] and tab.texts(css(".strip.selected .name")) == ["Oldies"]
-  tab.click("Edit Oldies")
-  tab.click("Remove, and give its slots to New songs")
+  remove_category(tab, "Hits", "Oldies")
+  expect shares(tab) == ["3", "9"] and chosen_names(tab) == ["Oldies"]
+  remove_category(tab, "Oldies", "New songs")
   expect shares(tab) == ["12"]
   tab.click("Edit New songs")
   expect tab.count(css(".removal")) == 0
@@ -193,10 +176,7 @@ test "removing categories keeps the hour full, and the last one stays" {
 
 test "a new category keeps the titles that it was given, and a name loses its outer spaces" {
   tab = open_tab("/")
-  tab.click("Add a category")
-  tab.type("Name", " Local ")
-  tab.type(css("textarea"), "Jolene\nRespect")
-  tab.click("Save")
+  add_category(tab, " Local ", titles: "Jolene\nRespect")
   tab.click("More songs in Local")
   options = css("[aria-label='Song to follow'] option")
   expect tab.texts(options) == ["1. Jolene", "2. Respect", "3. Local #3"]
@@ -211,16 +191,14 @@ test "a new category keeps the titles that it was given, and a name loses its ou
 
 test "the heir that's chosen gets the slots, and comes into view" {
   tab = open_tab("/")
-  tab.click("Edit Oldies")
-  tab.click("Remove, and give its slots to New songs")
-  expect shares(tab) == ["5", "7"] and tab.texts(css(".strip.selected .name")) == ["New songs"]
+  remove_category(tab, "Oldies", "New songs")
+  expect shares(tab) == ["5", "7"] and chosen_names(tab) == ["New songs"]
 }
 
 test "a title that another tab has just taken can't be saved" {
   (first, second) = (open_tab("/"), open_tab("/"))
   type_titles(first, "Hits", "Jolene")
-  type_titles(second, "Oldies", "Jolene")
-  second.click("Save")
+  set_titles(second, "Oldies", "Jolene")
   expect first.is_visible("“Jolene” is already in Oldies.") and first.is_disabled("Save")
 }
 
@@ -242,22 +220,19 @@ test "a form warns before it replaces titles that another tab has saved since it
   (first, second) = (open_tab("/"), open_tab("/"))
   first.click("Edit Hits")
   first.type("Name", "Power")
-  type_titles(second, "Hits", "Jolene\nRespect")
-  second.click("Save")
-  expect first.texts(css("dialog .alert")) == [
+  set_titles(second, "Hits", "Jolene\nRespect")
+  expect alerts(first) == [
     "Another tab has changed this category's name or titles, or put a new one in its place. Saving replaces “Hits”, and removing takes “Hits” away.",
   ]
   first.click("Replace")
-  expect second.texts(css(".strip .name")) == ["Power", "New songs", "Oldies"]
+  expect category_names(second) == ["Power", "New songs", "Oldies"]
 }
 
 test "a form keeps its titles when another tab removes its category, and can add it again" {
   (first, second) = (open_tab("/"), open_tab("/"))
   type_titles(first, "Hits", "Jolene\nRespect")
-  second.click("Edit Hits")
-  second.click("Remove, and give its slots to Oldies")
-  expect first.texts(css("dialog .alert"))
-    == ["Another tab has removed this category. Saving adds it again."]
+  remove_category(second, "Hits", "Oldies")
+  expect alerts(first) == ["Another tab has removed this category. Saving adds it again."]
   first.click("Save")
   expect shares(first) == ["3", "9", "0"] and first.value("Songs in Hits") == "2"
 }
@@ -267,35 +242,29 @@ test "a form edits its category again once another tab has undone its removal" {
   (first, second) = (open_tab("/"), open_tab("/"))
   first.click("Edit Hits")
   first.type("Name", "Power")
-  second.click("Edit Hits")
-  second.click("Remove, and give its slots to Oldies")
+  remove_category(second, "Hits", "Oldies")
   expect first.texts(css("dialog h2")) == ["Add a category"]
-  expect first.texts(css("dialog .alert"))
-    == ["Another tab has removed this category. Saving adds it again."]
+  expect alerts(first) == ["Another tab has removed this category. Saving adds it again."]
 
   second.click("Undo")
   expect first.texts(css("dialog h2")) == ["Edit category"]
-  expect first.texts(css("dialog .alert")) == []
+  expect alerts(first) == []
   first.click("Save")
-  expect first.texts(css(".strip .name")) == ["Power", "New songs", "Oldies"]
+  expect category_names(first) == ["Power", "New songs", "Oldies"]
   expect shares(first) == ["5", "3", "4"] and first.value("Songs in Power") == "20"
 }
 
 test "a form leaves alone a category that another tab has added in place of its own" {
   set_time_limit(120s)
   (first, second) = (open_tab("/"), open_tab("/"))
-  for tab in [first, second] { tab.click("Edit Hits") }
-  second.click("Remove, and give its slots to Oldies")
-  second.click("Add a category")
-  second.type("Name", "Jazz")
-  second.type(css("textarea"), "So What\nTake Five\nNaima")
-  second.click("Save")
-  expect first.texts(css("dialog .alert"))
-    == ["Another tab has removed this category. Saving adds it again."]
+  first.click("Edit Hits")
+  remove_category(second, "Hits", "Oldies")
+  add_category(second, "Jazz", titles: "So What\nTake Five\nNaima")
+  expect alerts(first) == ["Another tab has removed this category. Saving adds it again."]
   expect first.texts(css("dialog button")) == ["Cancel", "Save"]
 
   first.click("Save")
-  expect first.texts(css(".strip .name")) == ["New songs", "Oldies", "Jazz", "Hits"]
+  expect category_names(first) == ["New songs", "Oldies", "Jazz", "Hits"]
   expect shares(first) == ["3", "9", "0", "0"]
   first.click("Edit Jazz")
   expect first.value(css("textarea")) == "So What\nTake Five\nNaima"
@@ -303,9 +272,8 @@ test "a form leaves alone a category that another tab has added in place of its 
 
 test "a new category can't be saved once another tab has added the sixth" {
   (first, second) = (open_tab("/"), open_tab("/"))
-  first.click("Add a category")
-  first.type("Name", "Mine")
-  for name in ["Local", "Soul", "Live"] { add(second, name) }
+  type_category(first, "Mine")
+  for name in ["Local", "Soul", "Live"] { add_category(second, name) }
   expect first.is_disabled("Save") and first.is_visible("The mix has no room for another category.")
 }
 
@@ -313,17 +281,15 @@ test "a removed category can't be added again if a newcomer has its title, or th
   set_time_limit(120s)
   (first, second) = (open_tab("/"), open_tab("/"))
   type_titles(first, "Hits", "Naima")
-  second.click("Edit Hits")
-  second.click("Remove, and give its slots to Oldies")
-  add(second, "Jazz")
-  type_titles(second, "Jazz", "Naima")
-  second.click("Save")
+  remove_category(second, "Hits", "Oldies")
+  add_category(second, "Jazz")
+  set_titles(second, "Jazz", "Naima")
   expect first.is_visible("“Naima” is already in Jazz.") and first.is_disabled("Save")
 
   first.type(css("textarea"), "Jolene")
-  for name in ["Local", "Soul", "Live"] { add(second, name) }
+  for name in ["Local", "Soul", "Live"] { add_category(second, name) }
   expect first.is_disabled("Save")
-    and first.texts(css("dialog .alert")) == [
+    and alerts(first) == [
       "The mix has no room for another category.",
       "Another tab has removed this category. Saving adds it again.",
     ]

@@ -1,6 +1,6 @@
 import test_tabs { css, open_tab }
 import ../rules/examples { morning_drive }
-import ../steps { open_with, set_songs, style_of, trade }
+import ../steps { look_back_to, open_with, set_songs, style_of, trade }
 
 with test_tabs
 
@@ -25,7 +25,7 @@ test "taking an offer clears the repeats, and then nothing is offered" {
 test "an offer resizes the list in view, and leaves the chart with the count that it promised" {
   tab = open_tab("/")
   tab.click(css(".strip.color-teal .name"))
-  tab.type("Flag the same hour as", "any earlier day")
+  look_back_to(tab, "any earlier day")
   set_songs(tab, "New songs", "10")
 
   // An hour of the day has 21 turns in the week, which reach all of 14 songs and leave 7 repeats.
@@ -80,11 +80,11 @@ test "the sizes are judged over the week with its dayparts" {
   expect [counts[3], counts[5], counts[6]] == ["0", "286", "0"]
 
   // Sizes 18 and 21 are withheld, since they'd raise this count.
-  tab.type("Flag the same hour as", "any earlier day")
+  look_back_to(tab, "any earlier day")
   others = tab.texts(css(".bars .count")).filter_map(count => count.to_int())
   expect others[5] == 340 and others[3] > 340 and others[6] > 340
 
-  tab.type("Flag the same hour as", "the day before")
+  look_back_to(tab, "the day before")
   tab.click(css(".offer strong", text: "Use 22 songs"))
   expect tab.count(css(".play")) == 820 and tab.count(css(".play.repeat")) == 0
 }
@@ -92,7 +92,7 @@ test "the sizes are judged over the week with its dayparts" {
 test "a size that only moves the repeats to the day before isn't offered, here or to a listener" {
   tab = open_tab("/")
   set_songs(tab, "Hits", "28")
-  tab.type("Flag the same hour as", "any earlier day")
+  look_back_to(tab, "any earlier day")
   expect tab.count(css(".offer, .advice button")) == 0
   expect tab.texts(css(".no-offer, .advice p")) == [
     "The sizes that lower this count would put more plays in the same hour as the day before.",

@@ -1,11 +1,11 @@
 // The percentages here were worked out apart from this program, by playing the week from queues.
 import test_tabs { BrowserTab, css, open_tab, role, wait }
 import ../rules/examples { morning_drive }
-import ../steps { expect_morning_drive, open_with, shares }
+import ../steps {
+  clocks, compared_names, expect_morning_drive, look_back_to, open_with, remove_daypart, shares,
+}
 
 with test_tabs
-
-fn names(tab: BrowserTab) -> List<Text> { tab.texts(css(".scores .mix strong")) }
 
 fn figures(tab: BrowserTab) -> List<Text> {
   all = tab.texts(css(".scores .figure"))
@@ -20,13 +20,13 @@ fn save_as(tab: BrowserTab, name: Str) {
 
 test "each mix is scored, and the lowest in each column is marked" {
   tab = open_tab("/")
-  expect names(tab) == ["Current mix", "Top 40", "New music", "Classics"]
+  expect compared_names(tab) == ["Current mix", "Top 40", "New music", "Classics"]
   expect figures(tab)
     == ["720 39% 55% 59% 29%", "0 41% 33% 75% 33%", "0 33% 0% 56% 8%", "0 3% 0% 26% 8%"]
   expect tab.texts(css(".lowest")).join(" ") == "0 0 0% 8% 0 3% 0% 26% 8%"
   expect tab.texts(css(".shares span")).join(" ") == "5 3 4 7 3 2 3 6 3 3 1 8"
   tab.click(css(".scores th button", text: "Commuter"))
-  expect names(tab) == ["Classics", "New music", "Current mix", "Top 40"]
+  expect compared_names(tab) == ["Classics", "New music", "Current mix", "Top 40"]
 }
 
 test "a saved mix keeps its figures as the current one changes, and after a reload" {
@@ -34,7 +34,7 @@ test "a saved mix keeps its figures as the current one changes, and after a relo
   save_as(tab, " Before ")
   tab.click("More songs in Hits")
   tab.reload()
-  expect names(tab)[4] == "Before"
+  expect compared_names(tab)[4] == "Before"
   expect figures(tab)[0] == "0 26% 25% 59% 21%" and figures(tab)[4] == "720 39% 55% 59% 29%"
 }
 
@@ -45,7 +45,7 @@ test "saving needs a name, and warns before it replaces a mix" {
   tab.type("Name", "top 40")
   expect tab.is_visible("This will replace the saved mix with that name.")
   tab.click("Replace")
-  expect names(tab).size == 4 and figures(tab)[1] == "720 39% 55% 59% 29%"
+  expect compared_names(tab).size == 4 and figures(tab)[1] == "720 39% 55% 59% 29%"
 }
 
 test "a saved mix's name can't be taken again with different spaces" {
@@ -68,7 +68,7 @@ test "a deleted mix can be brought back, even if its name has been taken since" 
   tab.click("Delete Classics")
   save_as(tab, "Classics")
   tab.click("Bring it back")
-  expect names(tab)[3..] == ["Classics", "Classics (restored)"]
+  expect compared_names(tab)[3..] == ["Classics", "Classics (restored)"]
   expect figures(tab)[3..] == ["720 39% 55% 59% 29%", "0 3% 0% 26% 8%"]
 }
 
@@ -76,7 +76,7 @@ test "with nothing saved, the page says what to do" {
   tab = open_tab("/")
   for name in ["Top 40", "New music", "Classics"] { tab.press_in("Delete {name}", "enter") }
   tab.reload()
-  expect names(tab) == ["Current mix"] and tab.count(css(".lowest")) == 0
+  expect compared_names(tab) == ["Current mix"] and tab.count(css(".lowest")) == 0
   expect tab.is_visible("Save a mix to have something to compare with.")
 }
 
@@ -86,14 +86,14 @@ test "two tabs can each save a mix" {
   first.type("Name", "North")
   save_as(second, "South")
   first.click("Save")
-  expect names(second)[4..] == ["South", "North"]
+  expect compared_names(second)[4..] == ["South", "North"]
 }
 
 // Seven slots reach all 23 of Top 40's hits, which leaves 26 of an hour's 49 plays as repeats. Its
 // 21 plays of new songs reach 15 of them, which leaves 6, and its oldies never repeat.
 test "saved mixes are counted with the look back that's chosen" {
   tab = open_tab("/")
-  tab.type("Flag the same hour as", "any earlier day")
+  look_back_to(tab, "any earlier day")
   expect figures(tab)[1] == "{(26 + 6) * 24} 41% 33% 75% 33%"
 }
 
@@ -110,8 +110,7 @@ test "a saved mix keeps its dayparts, and its row counts them" {
   set_time_limit(120s)
   tab = open_with(morning_drive())
   save_as(tab, "Mornings")
-  tab.click("Edit the daypart Morning drive")
-  tab.click("Remove")
+  remove_daypart(tab, "Morning drive")
   expect figures(tab)[0] == "720 39% 55% 59% 29%" and figures(tab)[4] == "286 27% 14% 58% 29%"
   expect tab.texts(css(".scores .mix small")) == ["Usual hour, and 1 daypart"]
   expect tab.texts(css(".scores tr:nth-child(5) .shares span")) == ["5", "3", "4"]
@@ -134,5 +133,5 @@ test "a mix that was saved before there were dayparts has none, and the same fig
   )
   tab.click("Open Old")
   expect figures(tab) == List.filled(2, "0 41% 33% 75% 33%") and shares(tab) == ["7", "3", "2"]
-  expect tab.count(css(".scores .mix small")) == 0 and steps.clocks(tab) == ["Usual hour"]
+  expect tab.count(css(".scores .mix small")) == 0 and clocks(tab) == ["Usual hour"]
 }

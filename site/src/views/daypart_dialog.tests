@@ -1,11 +1,11 @@
-import test_tabs { BrowserTab, css, open_tab }
+import test_tabs { css, open_tab }
 import ../rules/examples { always_on, morning_drive, on }
 import ../rules/samples
-import ../steps { add_daypart, clocks, open_with, shares, trade, type_daypart }
+import ../steps {
+  add_daypart, alerts, clocks, open_with, remove_daypart, shares, toggle_days, trade, type_daypart,
+}
 
 with test_tabs
-
-fn alerts(tab: BrowserTab) -> List<Text> { tab.texts(css("dialog .alert")) }
 
 test "a daypart is listed under its tidied name, with its days and times" {
   tab = open_tab("/")
@@ -44,7 +44,7 @@ test "a daypart needs a day, and once one has every hour, no other can be added"
   tab = open_with(always_on())
   type_daypart(tab, "Extra", "", "3 am", "4 am")
   expect alerts(tab) == ["Choose at least one day."] and tab.is_disabled("Save")
-  tab.click(css("dialog label", text: "Sun"))
+  toggle_days(tab, "Sun")
   expect alerts(tab) == ["Sunday 3 am is already in Always."] and tab.is_disabled("Save")
 }
 
@@ -55,8 +55,7 @@ test "a daypart that's edited keeps its shares, and its removal can be undone" {
   tab.click("Save")
   expect tab.is_visible("Mon–Fri, 6 am to 9 am") and shares(tab) == ["4", "3", "1"]
 
-  tab.click("Edit the daypart Morning drive")
-  tab.click("Remove")
+  remove_daypart(tab, "Morning drive")
   expect clocks(tab) == ["Usual hour"] and shares(tab) == ["5", "3", "4"]
   tab.click("Undo")
   expect tab.is_visible("Mon–Fri, 6 am to 9 am") and shares(tab) == ["4", "3", "1"]
@@ -88,8 +87,8 @@ test "the form warns before it replaces what another tab has saved since it open
 test "the form can add its daypart again when another tab removes it" {
   first = open_with(morning_drive())
   second = open_tab("/")
-  for tab in [first, second] { tab.click("Edit the daypart Morning drive") }
-  second.click("Remove")
+  first.click("Edit the daypart Morning drive")
+  remove_daypart(second, "Morning drive")
   expect alerts(first)
     == ["Another tab has removed this daypart. Saving adds it again, as a copy of the usual hour."]
   first.click("Save")
@@ -100,9 +99,9 @@ test "the form leaves alone a daypart that another tab has added in place of its
   set_time_limit(120s)
   (first, second) = (open_tab("/"), open_tab("/"))
   add_daypart(first, "Morning", "Mon Tue Wed Thu Fri", "6 am", "10 am")
-  for tab in [first, second] { tab.click("Edit the daypart Morning") }
+  first.click("Edit the daypart Morning")
   first.type("End", "11 am")
-  second.click("Remove")
+  remove_daypart(second, "Morning")
   add_daypart(second, "Night", "Mon Tue Wed Thu Fri", "10 pm", "2 am")
   trade(second, "Fewer slots for Hits", "Give a slot to Oldies")
   expect alerts(first)
@@ -121,8 +120,8 @@ test "a removed daypart can't be added again if a newcomer has its hours, but Un
   set_time_limit(120s)
   first = open_with(morning_drive())
   second = open_tab("/")
-  for tab in [first, second] { tab.click("Edit the daypart Morning drive") }
-  second.click("Remove")
+  first.click("Edit the daypart Morning drive")
+  remove_daypart(second, "Morning drive")
   add_daypart(second, "Brunch", "Tue", "9 am", "12 pm")
   expect alerts(first)[0] == "Tuesday 9 am is already in Brunch." and first.is_disabled("Save")
 

@@ -1,17 +1,12 @@
 import test_tabs { css, open_tab }
+import ../steps { alerts, change_days, choose_listener, percents, set_spell, toggle_days }
 
 with test_tabs
 
 test "a commute across midnight is scored everywhere, and kept until it's reset" {
   tab = open_tab("/")
-  tab.click("Change times")
-  tab.click(css("dialog label", text: "Fri"))
-  tab.type("First from", "23:30")
-  tab.type("First until", "00:30")
-  tab.type("Then from", "")
-  tab.type("Then until", "")
-  tab.click("Save")
-  expect tab.texts(css(".percent")) == ["31%", "55%", "59%", "29%"]
+  set_spell(tab, "23:30", "00:30", toggled: "Fri")
+  expect percents(tab) == ["31%", "55%", "59%", "29%"]
   expect tab.texts(css(".figure"))[..3] == ["720", "31%", "55%"]
 
   tab.reload()
@@ -23,26 +18,26 @@ test "a commute across midnight is scored everywhere, and kept until it's reset"
   expect tab.value("First from") == "23:30" and tab.value("First until") == "00:30"
   tab.click("Reset")
   tab.click("Save")
-  expect tab.texts(css(".percent"))[0] == "39%"
+  expect percents(tab)[0] == "39%"
 }
 
 test "times that make no sense can't be saved" {
   tab = open_tab("/")
-  tab.click(css(".who", text: "Weekender"))
+  choose_listener(tab, "Weekender")
   tab.click("Change times")
   tab.type("Then from", "15:00")
   expect tab.is_visible("Give both a start and an end.") and tab.is_disabled("Save")
   tab.type("Then until", "15:00")
   expect tab.is_visible("A start and its end can't be the same.") and tab.is_disabled("Save")
-  for day in ["Sat", "Sun"] { tab.click(css("dialog label", text: day)) }
+  toggle_days(tab, "Sat Sun")
   expect tab.is_visible("Choose at least one day.")
   tab.click("Cancel")
-  expect tab.texts(css(".percent"))[3] == "29%"
+  expect percents(tab)[3] == "29%"
 }
 
 test "a song in two spells that overlap is heard once" {
   tab = open_tab("/")
-  tab.click(css(".who", text: "Weekender"))
+  choose_listener(tab, "Weekender")
   tab.click("Change times")
   tab.type("Then from", "12:00")
   tab.type("Then until", "14:00")
@@ -53,13 +48,11 @@ test "a song in two spells that overlap is heard once" {
 test "changing one listener's times keeps another's" {
   tab = open_tab("/")
   for (listener, day) in [("Weekender", "Sun"), ("Commuter", "Fri")] {
-    tab.click(css(".who", text: listener))
-    tab.click("Change times")
-    tab.click(css("dialog label", text: day))
-    tab.click("Save")
+    choose_listener(tab, listener)
+    change_days(tab, day)
   }
 
-  tab.click(css(".who", text: "Weekender"))
+  choose_listener(tab, "Weekender")
   expect tab.texts(css(".diary-day small")) == ["Sat"]
 }
 
@@ -69,7 +62,7 @@ test "the form warns before it replaces times that another tab has saved since i
   second.click("Change times")
   second.type("First from", "06:00")
   second.click("Save")
-  expect first.texts(css("dialog .alert")) == ["Another tab has changed these times."]
+  expect alerts(first) == ["Another tab has changed these times."]
   first.click("Replace")
-  expect second.texts(css(".percent"))[0] == "39%"
+  expect percents(second)[0] == "39%"
 }

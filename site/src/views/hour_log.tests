@@ -1,6 +1,8 @@
 import test_tabs { BrowserTab, css, open_tab }
 import ../rules/examples { morning_drive }
-import ../steps { add_daypart, open_with, set_songs, trade }
+import ../steps {
+  add_daypart, download_week, look_back_to, open_with, set_songs, set_titles, trade,
+}
 
 with test_tabs
 
@@ -35,8 +37,7 @@ test "a shorter hour has fewer rows, further apart" {
 
 test "the download has every play of the week" {
   tab = open_tab("/")
-  tab.click("Download the week")
-  text = tab.downloads()[0].text()
+  text = download_week(tab)
   lines = text.trim().lines()
   expect lines.size == 1 + 168 * 12
   expect lines[3] == "Mon,00:10,Hits,Lonely Moon,no,Usual hour"
@@ -47,27 +48,23 @@ test "the download has every play of the week" {
 test "the marks and the download go by the look back that's chosen" {
   tab = open_tab("/")
   set_songs(tab, "Oldies", "192")
-  tab.type("Flag the same hour as", "any earlier day")
+  look_back_to(tab, "any earlier day")
 
   // The five hits repeat from Tuesday, and the four oldies from Wednesday.
   expect tab.count(css(".hour-log mark")) == 5 * 6 + 4 * 5
-  tab.click("Download the week")
-  text = tab.downloads()[0].text()
+  text = download_week(tab)
   expect text.lines().count(line => line.ends_with(",yes,Usual hour")) == 24 * (5 * 6 + 4 * 5)
 }
 
 test "a real title that's also a made-up one plays once in the hour, on the page and in the file" {
   tab = open_tab("/")
-  tab.click("Edit Oldies")
-  tab.type(css("textarea"), "Paper Satellites\nB\nC\nD")
-  tab.click("Save")
+  set_titles(tab, "Oldies", "Paper Satellites\nB\nC\nD")
   expect row(tab, 1)[..2] == ["8:00 am", "Paper Satellites (2)"]
   expect row(tab, 2)[..2] == ["8:05 am", "Paper Satellites"]
   expect tab.attribute(css(".day:nth-of-type(2) .hour:first-child .play:first-child"), "data-tip")
     == "Paper Satellites · Mon 12 am"
 
-  tab.click("Download the week")
-  text = tab.downloads()[0].text()
+  text = download_week(tab)
   expect text.lines()[97..99] == [
     "Mon,08:00,Hits,Paper Satellites (2),no,Usual hour",
     "Mon,08:05,Oldies,Paper Satellites,no,Usual hour",
@@ -101,8 +98,7 @@ test "each day has its clock's name, and its own times" {
 test "the download's last column names each play's clock" {
   tab = open_tab("/")
   add_daypart(tab, "Morning drive", "Mon Tue Wed Thu Fri", "6 am", "10 am")
-  tab.click("Download the week")
-  text = tab.downloads()[0].text()
+  text = download_week(tab)
   lines = text.trim().lines()
   expect lines.size == 1 + 2016 and lines[0].ends_with(",Same hour as the day before,Daypart")
   names = ["Mon,06:00", "Mon,09:55", "Mon,10:00", "Sat,06:00"].filter_map(

@@ -1,15 +1,16 @@
 import test_tabs { BrowserTab, css, open_tab }
 import ../rules/examples { always_on, countdown, on, with_daypart }
 import ../rules/samples { three_way }
-import ../steps { list_sizes, open_with, set_songs, shares, trade }
+import ../steps {
+  add_category, change_days, choose_listener, list_sizes, look_back_to, open_with, percents,
+  remove_category, set_songs, set_spell, shares, trade,
+}
 
 with test_tabs
 
 const button = css(".advice button")
 
 fn offer(tab: BrowserTab) -> List<Text> { tab.texts(css(".advice button > *")) }
-
-fn choose(tab: BrowserTab, listener: Str) { tab.click(css(".who", text: listener)) }
 
 fn expect_no_size(tab: BrowserTab, why: Str) {
   expect tab.count(button) == 0 and tab.texts(css(".advice p")) == [why]
@@ -25,11 +26,11 @@ test "each listener is offered a size of their own, and the chart's offers don't
   tab = open_tab("/")
   expect offer(tab) == for_commuter
   expect tab.texts(css(".offer strong")) == ["Use 19 songs", "Use 21 songs", "Use 18 songs"]
-  choose(tab, "School run")
+  choose_listener(tab, "School run")
   expect offer(tab)[..2] == ["Use 23 songs in Hits", "Their repeats: 22 → 9 (55% → 23%)"]
-  choose(tab, "Office")
+  choose_listener(tab, "Office")
   expect offer(tab)[..2] == ["Use 25 songs in Hits", "Their repeats: 247 → 242 (59% → 58%)"]
-  choose(tab, "Weekender")
+  choose_listener(tab, "Weekender")
   expect offer(tab)[..2] == ["Use 22 songs in Hits", "Their repeats: 21 → 14 (29% → 19%)"]
   expect tab.texts(css(".offer strong")) == ["Use 19 songs", "Use 21 songs", "Use 18 songs"]
 }
@@ -37,9 +38,8 @@ test "each listener is offered a size of their own, and the chart's offers don't
 test "taking the size changes only that list, leaves what it promised, and is undone in one step" {
   tab = open_tab("/")
   tab.click(button)
-  expect ["Hits", "New songs", "Oldies"].map(it => tab.value("Songs in {it}"))
-    == ["25", "25", "220"]
-  expect shares(tab) == ["5", "3", "4"] and tab.texts(css(".percent"))[0] == "19%"
+  expect list_sizes(tab) == ["25", "25", "220"]
+  expect shares(tab) == ["5", "3", "4"] and percents(tab)[0] == "19%"
   expect tab.has_text(css(".habit"), "Hears 90 songs, including 17 repeats.")
 
   tab.click("Undo")
@@ -51,10 +51,10 @@ test "a click that enters another list's size shows the new offer, and doesn't t
   tab = open_tab("/")
   tab.type("Songs in New songs", "36")
   tab.click(button)
-  expect list_sizes(tab) == ["20", "36", "220"] and tab.texts(css(".percent"))[0] == "53%"
+  expect list_sizes(tab) == ["20", "36", "220"] and percents(tab)[0] == "53%"
   expect offer(tab)[..2] == ["Use 33 songs in New songs", "Their repeats: 48 → 28 (53% → 31%)"]
   tab.click(button)
-  expect list_sizes(tab) == ["20", "33", "220"] and tab.texts(css(".percent"))[0] == "31%"
+  expect list_sizes(tab) == ["20", "33", "220"] and percents(tab)[0] == "31%"
 }
 
 test "a tap that enters the list's own size shows the new offer, and doesn't take it" {
@@ -69,16 +69,16 @@ test "one click takes the offer if what's typed leaves it as it was" {
   tab = open_tab("/")
   tab.type("Songs in Hits", each("20", "020"))
   tab.click(button)
-  expect list_sizes(tab) == ["25", "25", "220"] and tab.texts(css(".percent"))[0] == "19%"
+  expect list_sizes(tab) == ["25", "25", "220"] and percents(tab)[0] == "19%"
 }
 
 test "a tie goes to the smaller change, and then to the smaller size" {
   tab = open_tab("/")
   set_songs(tab, "Hits", "17")
-  choose(tab, "School run")
+  choose_listener(tab, "School run")
   expect offer(tab)[..2] == ["Use 19 songs in Hits", "Their repeats: 19 → 10 (48% → 25%)"]
   set_songs(tab, "Hits", "40")
-  choose(tab, "Weekender")
+  choose_listener(tab, "Weekender")
   expect offer(tab)[..2] == ["Use 35 songs in Hits", "Their repeats: 21 → 6 (29% → 8%)"]
 }
 
@@ -90,29 +90,22 @@ test "the size is for the chosen category" {
     == ["Use 33 songs in New songs", "Their repeats: 48 → 28 (53% → 31%)", "Back every 11 h"]
   tab.click(button)
   expect tab.value("Songs in New songs") == "33" and tab.value("Songs in Hits") == "20"
-  expect tab.texts(css(".percent"))[0] == "31%"
+  expect percents(tab)[0] == "31%"
 }
 
 test "the size is judged over the week with its dayparts" {
   tab = open_with(countdown())
-  choose(tab, "School run")
+  choose_listener(tab, "School run")
   expect offer(tab)
     == ["Use 23 songs in Hits", "Their repeats: 16 → 0 (40% → 0%)", "Back every 4 h 7 min"]
 }
 
 test "the size follows the listener's own times" {
   tab = open_tab("/")
-  tab.click("Change times")
-  tab.type("First from", "08:00")
-  tab.type("First until", "09:00")
-  tab.type("Then from", "")
-  tab.type("Then until", "")
-  tab.click("Save")
+  set_spell(tab, "08:00", "09:00")
   expect offer(tab)[..2] == ["Use 25 songs in Hits", "Their repeats: 20 → 0 (33% → 0%)"]
 
-  tab.click("Change times")
-  for day in ["Tue", "Wed", "Thu", "Fri"] { tab.click(css("dialog label", text: day)) }
-  tab.click("Save")
+  change_days(tab, "Tue Wed Thu Fri")
   expect_no_size(tab, "They hear no repeats, so there's no size to suggest.")
 }
 
@@ -123,9 +116,7 @@ test "the page says why, when no size helps or the list never plays" {
   set_songs(tab, "Oldies", "997")
   expect_no_size(tab, "No size from 992 to 999 songs in Oldies leaves them fewer than 35 repeats.")
 
-  tab.click("Add a category")
-  tab.type("Name", "Local")
-  tab.click("Save")
+  add_category(tab, "Local")
   expect_no_size(tab, "The Local list is off the air, so its size changes nothing for them.")
 }
 
@@ -141,7 +132,7 @@ test "a size that helps the listener is withheld unless it lowers the same-hour 
     tab,
     "A nearby size for Hits would help them, but isn't suggested, since it wouldn't reduce same-hour repeats.",
   )
-  tab.type("Flag the same hour as", "any earlier day")
+  look_back_to(tab, "any earlier day")
   expect offer(tab)[..2] == ["Use 26 songs in Hits", "Their repeats: 23 → 16 (26% → 18%)"]
 }
 
@@ -166,13 +157,7 @@ test "a size that would leave more songs stuck is withheld too" {
 
 test "both kinds of size follow a daypart and a listener from Sunday night into Monday" {
   tab = open_with(with_daypart(samples.first_mix(), "Late", on([6], 23, 2), [1, 1, 9]))
-  tab.click("Change times")
-  for day in "Mon Tue Wed Thu Fri Sun".words() { tab.click(css("dialog label", text: day)) }
-  tab.type("First from", "23:00")
-  tab.type("First until", "05:00")
-  tab.type("Then from", "")
-  tab.type("Then until", "")
-  tab.click("Save")
+  set_spell(tab, "23:00", "05:00", toggled: "Mon Tue Wed Thu Fri Sun")
   expect tab.texts(css(".habit"))
     == ["Listens Sun, 11:00 pm to 5:00 am. Hears 69 songs, including 10 repeats."]
   expect offer(tab)
@@ -183,25 +168,20 @@ test "both kinds of size follow a daypart and a listener from Sunday night into 
 
 test "the size keeps up with another tab's mix and times" {
   (first, second) = (open_tab("/"), open_tab("/"))
-  choose(first, "Weekender")
+  choose_listener(first, "Weekender")
   set_songs(second, "Hits", "40")
   expect offer(first)[..2] == ["Use 35 songs in Hits", "Their repeats: 21 → 6 (29% → 8%)"]
 
   // Saturday's three hours have 15 hits and 9 new songs, none of them twice.
-  choose(second, "Weekender")
-  second.click("Change times")
-  second.click(css("dialog label", text: "Sun"))
-  second.click("Save")
+  choose_listener(second, "Weekender")
+  change_days(second, "Sun")
   expect_no_size(first, "They hear no repeats, so there's no size to suggest.")
 }
 
 test "the size goes to the first list if another tab removes the chosen one" {
   (first, second) = (open_tab("/"), open_tab("/"))
-  first.click("Add a category")
-  first.type("Name", "Local")
-  first.click("Save")
-  second.click("Edit Local")
-  second.click("Remove, and give its slots to Oldies")
+  add_category(first, "Local")
+  remove_category(second, "Local", "Oldies")
   expect offer(first) == for_commuter
 }
 

@@ -1,6 +1,6 @@
 import test_tabs { css, open_tab }
 import ../rules/examples { morning_drive }
-import ../steps { add_daypart, open_with, set_songs, shares, trade, turnovers }
+import ../steps { add_daypart, open_with, remove_daypart, set_songs, shares, trade, turnovers }
 
 with test_tabs
 
@@ -111,7 +111,6 @@ test "a menu closes when another tab removes its clock" {
   first.type("Clock", "Morning drive")
   first.click("More slots for Hits")
   expect first.count(css(".trade")) == 3
-  second.click("Edit the daypart Morning drive")
-  second.click("Remove")
+  remove_daypart(second, "Morning drive")
   expect first.count(css(".trade")) == 0 and shares(first) == ["5", "3", "4"]
 }

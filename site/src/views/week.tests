@@ -1,7 +1,10 @@
 import test_tabs { BrowserTab, css, open_tab }
 import ../rules/examples { always_on, countdown, morning_drive, on, overnight, with_daypart }
 import ../rules/samples
-import ../steps { add_daypart, open_with, set_songs, shares, style_of, trade, turnovers }
+import ../steps {
+  add_category, add_daypart, look_back_to, open_with, remove_category, remove_daypart, set_songs,
+  shares, style_of, trade, turnovers,
+}
 
 with test_tabs
 
@@ -44,7 +47,7 @@ test "a list that repeats every other day shows on the longer look back" {
   tab = open_tab("/")
   set_songs(tab, "Oldies", "192")
   expect tab.count(css(".play.repeat")) == 0
-  tab.type("Flag the same hour as", "any earlier day")
+  look_back_to(tab, "any earlier day")
   expect headline(tab) == "480 of 672 plays are in the same hour as any earlier day"
   expect tab.count(css(".play.repeat")) == 480
   expect tab.texts(css("[role=tab] .badge"))[1] == "480 same-hour repeats"
@@ -145,9 +148,7 @@ test "the chart has each hour's real plays" {
 test "a category that plays only in a daypart is on the air until that goes" {
   set_time_limit(120s)
   tab = open_tab("/")
-  tab.click("Add a category")
-  tab.type("Name", "Dance")
-  tab.click("Save")
+  add_category(tab, "Dance")
   add_daypart(tab, "Party", "Sat", "8 pm", "12 am")
   for _ in 0..4 {
     trade(tab, "More slots for Dance", "Take a slot from Oldies")
@@ -156,15 +157,13 @@ test "a category that plays only in a daypart is on the air until that goes" {
   expect tab.count(css(".play")) == 16 and turnovers(tab)[3] == "13 d 14 h"
   expect soonest(tab) == "none this week" and headline(tab) != "This list is off the air"
 
-  tab.click("Edit Dance")
-  tab.click("Remove, and give its slots to New songs")
+  remove_category(tab, "Dance", "New songs")
   expect shares(tab) == ["5", "7", "0"]
   tab.type("Clock", "Usual hour")
   expect shares(tab) == ["5", "3", "4"]
 
   tab.click("Undo")
-  tab.click("Edit the daypart Party")
-  tab.click("Remove")
+  remove_daypart(tab, "Party")
   tab.click(css("[role=tab]", text: "Dance"))
   expect turnovers(tab)[3] == "off air" and headline(tab) == "This list is off the air"
 }
@@ -197,9 +196,7 @@ test "the days are said to copy Monday only if they all do" {
 
 test "a list that's off the air is told which clocks could give it a slot" {
   tab = open_tab("/")
-  tab.click("Add a category")
-  tab.type("Name", "Local")
-  tab.click("Save")
+  add_category(tab, "Local")
   expect headline(tab) == "This list is off the air"
   expect explanation(tab) == "Give it a slot in the hour to see its week."
   add_daypart(tab, "Weekend", "Sat", "6 am", "10 am")
