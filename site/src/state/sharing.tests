@@ -1,6 +1,6 @@
 import test_tabs { BrowserTab, open_tab }
 import ../rules/examples { morning_drive }
-import ../steps { clocks, expect_morning_drive, open_with, shares, trade }
+import ../page_tests/steps { clocks, expect_morning_drive, open_with, shares, trade }
 
 with test_tabs
 

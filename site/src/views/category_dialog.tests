@@ -1,8 +1,8 @@
-import test_tabs { BrowserTab, css, open_tab }
+import test_tabs { css, open_tab }
 import ../rules/samples
-import ../steps {
-  add_category, alerts, category_names, chosen_names, download_week, open_with, remove_category,
-  set_songs, set_titles, shares, store_mix, trade, turnovers, type_category, type_titles,
+import ../page_tests/steps {
+  add_category, chosen_names, download_week, expect_true_forecast, forecast, open_with,
+  remove_category, set_songs, set_titles, shares, trade, turnovers, type_category, type_titles,
 }
 
 with test_tabs
@@ -21,8 +21,6 @@ test "pasted titles become the list, and outlast a change of size or name" {
   for _ in 0..2 { tab.click("More songs in Power") }
   expect tab.texts(options)[2..] == ["3. Help!", "4. Power #4"]
 }
-
-fn forecast(tab: BrowserTab) -> List<Text> { tab.texts(css("dialog [role=status] p")) }
 
 fn numbered(from: Int, to: Int) -> Text {
   List.filled_by(to - from + 1, at => "Song {from + at}").join("\n")
@@ -68,25 +66,6 @@ test "the form counts the titles past a shrunken list's end, until another line 
   expect forecast(tab) == ["The list will go from 2 songs to 6."]
 }
 
-// Saves the form, and compares what it foretold with the list that the page then plays.
-fn expect_true_forecast(tab: BrowserTab, typed: Str, present: Int?) {
-  told = forecast(tab)
-  tab.click(css("dialog .primary"))
-  list = tab.texts(css("[aria-label='Song to follow'] option")).filter_map(it => it.cut(' ').1)
-  size = if present is some(songs) and songs != list.size {
-    "The list will go from {songs.with_noun("song", "songs")} to {list.size}."
-  } else {
-    "The list will have {list.size.with_noun("song", "songs")}."
-  }
-
-  expect told.first() == size
-  unplayed = typed.lines().filter(title => not title.is_blank() and not list.has(title))
-  expect told.size == 1 + Int(not unplayed.is_empty())
-  if unplayed.first() is some(title) {
-    expect told[1].starts_with("{unplayed.size} title") and told[1].ends_with("“{title}”.")
-  }
-}
-
 test "the form foretells the list, whatever its size and its titles before and after" {
   set_time_limit(120s)
   var mix = samples.three_way((1, 9), (0, 9), (0, 9))
@@ -104,18 +83,6 @@ test "the form foretells the list of a new category too" {
   tab = open_tab("/")
   type_category(tab, "Local", titles: typed)
   expect_true_forecast(tab, typed, none)
-}
-
-test "the form foretells the list after another tab has retitled and shrunk it, or removed it" {
-  (typed, is_removed) = (each("", "A\nB\nC"), each(false, true))
-  var mix = samples.first_mix()
-  tab = open_with(mix)
-  type_titles(tab, "Hits", typed)
-  mix.relabel(0, "Hits", ["X", "Y", "Z"])
-  mix.resize_list(0, 2)
-  if is_removed { mix.remove_category(0, 1) }
-  store_mix(tab, mix)
-  expect_true_forecast(tab, typed, if is_removed { none } else { 2 })
 }
 
 test "a title can't be listed twice, or in two categories" {
@@ -195,13 +162,6 @@ test "the heir that's chosen gets the slots, and comes into view" {
   expect shares(tab) == ["5", "7"] and chosen_names(tab) == ["New songs"]
 }
 
-test "a title that another tab has just taken can't be saved" {
-  (first, second) = (open_tab("/"), open_tab("/"))
-  type_titles(first, "Hits", "Jolene")
-  set_titles(second, "Oldies", "Jolene")
-  expect first.is_visible("“Jolene” is already in Oldies.") and first.is_disabled("Save")
-}
-
 test "a title can't be listed again with different spaces, since the log would show it twice" {
   tab = open_tab("/")
   tab.click("Edit Hits")
@@ -214,83 +174,4 @@ test "a category's name is judged as it will show" {
   tab.click("Add a category")
   tab.paste("Name", each("New  songs", "New\u{a0}songs", "Old\u{ad}ies", "\u{200b}"))
   expect tab.is_disabled("Save")
-}
-
-test "a form warns before it replaces titles that another tab has saved since it opened" {
-  (first, second) = (open_tab("/"), open_tab("/"))
-  first.click("Edit Hits")
-  first.type("Name", "Power")
-  set_titles(second, "Hits", "Jolene\nRespect")
-  expect alerts(first) == [
-    "Another tab has changed this category's name or titles, or put a new one in its place. Saving replaces “Hits”, and removing takes “Hits” away.",
-  ]
-  first.click("Replace")
-  expect category_names(second) == ["Power", "New songs", "Oldies"]
-}
-
-test "a form keeps its titles when another tab removes its category, and can add it again" {
-  (first, second) = (open_tab("/"), open_tab("/"))
-  type_titles(first, "Hits", "Jolene\nRespect")
-  remove_category(second, "Hits", "Oldies")
-  expect alerts(first) == ["Another tab has removed this category. Saving adds it again."]
-  first.click("Save")
-  expect shares(first) == ["3", "9", "0"] and first.value("Songs in Hits") == "2"
-}
-
-test "a form edits its category again once another tab has undone its removal" {
-  set_time_limit(120s)
-  (first, second) = (open_tab("/"), open_tab("/"))
-  first.click("Edit Hits")
-  first.type("Name", "Power")
-  remove_category(second, "Hits", "Oldies")
-  expect first.texts(css("dialog h2")) == ["Add a category"]
-  expect alerts(first) == ["Another tab has removed this category. Saving adds it again."]
-
-  second.click("Undo")
-  expect first.texts(css("dialog h2")) == ["Edit category"]
-  expect alerts(first) == []
-  first.click("Save")
-  expect category_names(first) == ["Power", "New songs", "Oldies"]
-  expect shares(first) == ["5", "3", "4"] and first.value("Songs in Power") == "20"
-}
-
-test "a form leaves alone a category that another tab has added in place of its own" {
-  set_time_limit(120s)
-  (first, second) = (open_tab("/"), open_tab("/"))
-  first.click("Edit Hits")
-  remove_category(second, "Hits", "Oldies")
-  add_category(second, "Jazz", titles: "So What\nTake Five\nNaima")
-  expect alerts(first) == ["Another tab has removed this category. Saving adds it again."]
-  expect first.texts(css("dialog button")) == ["Cancel", "Save"]
-
-  first.click("Save")
-  expect category_names(first) == ["New songs", "Oldies", "Jazz", "Hits"]
-  expect shares(first) == ["3", "9", "0", "0"]
-  first.click("Edit Jazz")
-  expect first.value(css("textarea")) == "So What\nTake Five\nNaima"
-}
-
-test "a new category can't be saved once another tab has added the sixth" {
-  (first, second) = (open_tab("/"), open_tab("/"))
-  type_category(first, "Mine")
-  for name in ["Local", "Soul", "Live"] { add_category(second, name) }
-  expect first.is_disabled("Save") and first.is_visible("The mix has no room for another category.")
-}
-
-test "a removed category can't be added again if a newcomer has its title, or the last place" {
-  set_time_limit(120s)
-  (first, second) = (open_tab("/"), open_tab("/"))
-  type_titles(first, "Hits", "Naima")
-  remove_category(second, "Hits", "Oldies")
-  add_category(second, "Jazz")
-  set_titles(second, "Jazz", "Naima")
-  expect first.is_visible("“Naima” is already in Jazz.") and first.is_disabled("Save")
-
-  first.type(css("textarea"), "Jolene")
-  for name in ["Local", "Soul", "Live"] { add_category(second, name) }
-  expect first.is_disabled("Save")
-    and alerts(first) == [
-      "The mix has no room for another category.",
-      "Another tab has removed this category. Saving adds it again.",
-    ]
 }

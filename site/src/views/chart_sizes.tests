@@ -1,6 +1,6 @@
 import test_tabs { css, open_tab }
 import ../rules/examples { morning_drive }
-import ../steps { look_back_to, open_with, set_songs, style_of, trade }
+import ../page_tests/steps { look_back_to, open_with, set_songs, style_of, trade }
 
 with test_tabs
 

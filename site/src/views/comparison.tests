@@ -1,8 +1,9 @@
 // The percentages here were worked out apart from this program, by playing the week from queues.
 import test_tabs { BrowserTab, css, open_tab, role, wait }
 import ../rules/examples { morning_drive }
-import ../steps {
-  clocks, compared_names, expect_morning_drive, look_back_to, open_with, remove_daypart, shares,
+import ../page_tests/steps {
+  clocks, compared_names, expect_morning_drive, look_back_to, open_with, remove_daypart, save_as,
+  shares,
 }
 
 with test_tabs
@@ -10,12 +11,6 @@ with test_tabs
 fn figures(tab: BrowserTab) -> List<Text> {
   all = tab.texts(css(".scores .figure"))
   List.filled_by(all.size / 5, row => all[row * 5..row * 5 + 5].join(" "))
-}
-
-fn save_as(tab: BrowserTab, name: Str) {
-  tab.click("Save mix")
-  tab.type("Name", name)
-  tab.press("enter")
 }
 
 test "each mix is scored, and the lowest in each column is marked" {
@@ -78,15 +73,6 @@ test "with nothing saved, the page says what to do" {
   tab.reload()
   expect compared_names(tab) == ["Current mix"] and tab.count(css(".lowest")) == 0
   expect tab.is_visible("Save a mix to have something to compare with.")
-}
-
-test "two tabs can each save a mix" {
-  (first, second) = (open_tab("/"), open_tab("/"))
-  first.click("Save mix")
-  first.type("Name", "North")
-  save_as(second, "South")
-  first.click("Save")
-  expect compared_names(second)[4..] == ["South", "North"]
 }
 
 // Seven slots reach all 23 of Top 40's hits, which leaves 26 of an hour's 49 plays as repeats. Its

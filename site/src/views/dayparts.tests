@@ -1,6 +1,6 @@
 import test_tabs { BrowserTab, css, open_tab }
 import ../rules/examples { morning_drive, on, with_daypart }
-import ../steps { open_with }
+import ../page_tests/steps { open_with }
 
 with test_tabs
 

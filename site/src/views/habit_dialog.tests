@@ -1,5 +1,5 @@
 import test_tabs { css, open_tab }
-import ../steps { alerts, change_days, choose_listener, percents, set_spell, toggle_days }
+import ../page_tests/steps { change_days, choose_listener, percents, set_spell, toggle_days }
 
 with test_tabs
 
@@ -54,15 +54,4 @@ test "changing one listener's times keeps another's" {
 
   choose_listener(tab, "Weekender")
   expect tab.texts(css(".diary-day small")) == ["Sat"]
-}
-
-test "the form warns before it replaces times that another tab has saved since it opened" {
-  (first, second) = (open_tab("/"), open_tab("/"))
-  first.click("Change times")
-  second.click("Change times")
-  second.type("First from", "06:00")
-  second.click("Save")
-  expect alerts(first) == ["Another tab has changed these times."]
-  first.click("Replace")
-  expect percents(second)[0] == "39%"
 }

@@ -1,6 +1,6 @@
 import test_tabs { BrowserTab, css, open_tab }
 import ../rules/examples { morning_drive }
-import ../steps {
+import ../page_tests/steps {
   add_daypart, download_week, look_back_to, open_with, set_songs, set_titles, trade,
 }
 

@@ -1,7 +1,7 @@
 import test_tabs { BrowserTab, css, open_tab }
 import ../rules/examples { always_on, countdown, on, with_daypart }
 import ../rules/samples { three_way }
-import ../steps {
+import ../page_tests/steps {
   add_category, change_days, choose_listener, list_sizes, look_back_to, open_with, percents,
   remove_category, set_songs, set_spell, shares, trade,
 }

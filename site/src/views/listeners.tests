@@ -1,6 +1,6 @@
 // The figures here were worked out apart from this program, by playing the week from queues.
 import test_tabs { BrowserTab, css, open_blank_tab, open_tab }
-import ../steps { choose_listener, percents, set_songs, set_titles, style_of }
+import ../page_tests/steps { choose_listener, percents, set_songs, set_titles, style_of }
 
 with test_tabs
 

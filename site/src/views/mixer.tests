@@ -1,6 +1,6 @@
 import test_tabs { css, open_tab }
 import ../rules/examples { morning_drive }
-import ../steps { add_daypart, open_with, remove_daypart, set_songs, shares, trade, turnovers }
+import ../page_tests/steps { add_daypart, open_with, set_songs, shares, trade, turnovers }
 
 with test_tabs
 
@@ -103,14 +103,4 @@ test "the menu says what a trade in a daypart would do to the week's averages" {
   tab.click("More slots for Hits")
   expect tab.texts(css(".trade > *"))[3..6]
     == ["Take a slot from Oldies", "Hits: 4 h 6 min → 4 h", "Oldies: 2 d 12 h → 2 d 14 h"]
-}
-
-test "a menu closes when another tab removes its clock" {
-  first = open_with(morning_drive())
-  second = open_tab("/")
-  first.type("Clock", "Morning drive")
-  first.click("More slots for Hits")
-  expect first.count(css(".trade")) == 3
-  remove_daypart(second, "Morning drive")
-  expect first.count(css(".trade")) == 0 and shares(first) == ["5", "3", "4"]
 }

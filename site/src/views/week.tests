@@ -1,7 +1,7 @@
 import test_tabs { BrowserTab, css, open_tab }
 import ../rules/examples { always_on, countdown, morning_drive, on, overnight, with_daypart }
 import ../rules/samples
-import ../steps {
+import ../page_tests/steps {
   add_category, add_daypart, look_back_to, open_with, remove_category, remove_daypart, set_songs,
   shares, style_of, trade, turnovers,
 }

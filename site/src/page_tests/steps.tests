@@ -2,7 +2,7 @@
 // file needs is in that file.
 import json
 import test_tabs { BrowserTab, css, open_blank_tab }
-import ./rules/mix { Mix }
+import ../rules/mix { Mix }
 
 // Storage
 
@@ -83,6 +83,27 @@ pub fn remove_category(tab: BrowserTab, name: Str, heir: Str) {
   tab.click("Remove, and give its slots to {heir}")
 }
 
+pub fn forecast(tab: BrowserTab) -> List<Text> { tab.texts(css("dialog [role=status] p")) }
+
+// Saves the form, and compares what it foretold with the list that the page then plays.
+pub fn expect_true_forecast(tab: BrowserTab, typed: Str, present: Int?) {
+  told = forecast(tab)
+  tab.click(css("dialog .primary"))
+  list = tab.texts(css("[aria-label='Song to follow'] option")).filter_map(it => it.cut(' ').1)
+  size = if present is some(songs) and songs != list.size {
+    "The list will go from {songs.with_noun("song", "songs")} to {list.size}."
+  } else {
+    "The list will have {list.size.with_noun("song", "songs")}."
+  }
+
+  expect told.first() == size
+  unplayed = typed.lines().filter(title => not title.is_blank() and not list.has(title))
+  expect told.size == 1 + Int(not unplayed.is_empty())
+  if unplayed.first() is some(title) {
+    expect told[1].starts_with("{unplayed.size} title") and told[1].ends_with("“{title}”.")
+  }
+}
+
 // Dayparts
 
 pub fn type_daypart(tab: BrowserTab, name: Str, days: Str, start: Str, end: Str) {
@@ -132,6 +153,12 @@ pub fn percents(tab: BrowserTab) -> List<Text> { tab.texts(css(".percent")) }
 // The rest of the page
 
 pub fn look_back_to(tab: BrowserTab, day: Str) { tab.type("Flag the same hour as", day) }
+
+pub fn save_as(tab: BrowserTab, name: Str) {
+  tab.click("Save mix")
+  tab.type("Name", name)
+  tab.press("enter")
+}
 
 pub fn compared_names(tab: BrowserTab) -> List<Text> { tab.texts(css(".scores .mix strong")) }
 

@@ -1,9 +1,9 @@
 // Whatever happens while a suggested size is being pressed, the press takes the offer that showed
 // when it began, or else nothing.
 import test_tabs { BrowserTab, css }
-import ./rules/clock { Trade }
-import ./rules/mix { Mix }
-import ./rules/samples
+import ../rules/clock { Trade }
+import ../rules/mix { Mix }
+import ../rules/samples
 import ./steps { chosen_names, list_sizes, open_with, set_songs, store_mix, turnovers }
 
 with test_tabs
