@@ -1,5 +1,5 @@
 // What another tab does to an open form or menu. Neither tab's work may be lost without a word.
-import test_tabs { css, open_tab }
+import test_tabs { BrowserTab, css, open_tab }
 import ../rules/clock { Trade }
 import ../rules/examples { morning_drive, on }
 import ../rules/mix { Mix }
@@ -252,91 +252,56 @@ test "a menu closes when another tab removes its clock" {
 
 // Each single change, against each form
 
-// A short hour is quick to draw.
-fn small_mix() -> Mix { samples.three_way((1, 20), (1, 25), (1, 220)) }
+type Kind = category | daypart
 
-// What the other tab does to that mix, and whether that's in the way of each form.
-table Change   | stops_editing: Bool | stops_adding: Bool {
-  trade        | false               | false
-  resize_hits  | false               | false
-  rename_hits  | true                | false
-  title_hits   | true                | false
-  title_oldies | false               | false
-  remove_hits  | true                | false
-  replace_hits | true                | false
-  fill_up      | false               | true
+// A short hour is quick to draw.
+fn Kind.small_mix(self) -> Mix {
+  var it = samples.three_way((1, 20), (1, 25), (1, 220))
+  if self == :daypart {
+    _ = it.add_daypart("Early", on([0], 4, 6))
+    _ = it.add_daypart("Late", on([0], 20, 22))
+  }
+
+  it
+}
+
+// What the other tab does to that mix, which kind of form is open, and whether it's in the way.
+table Change      | kind: Kind | stops_editing: Bool | stops_adding: Bool {
+  trade           | :category  | false               | false
+  resize_hits     | :category  | false               | false
+  rename_hits     | :category  | true                | false
+  title_hits      | :category  | true                | false
+  title_oldies    | :category  | false               | false
+  remove_hits     | :category  | true                | false
+  replace_hits    | :category  | true                | false
+  fill_categories | :category  | false               | true
+  trade_in_late   | :daypart   | false               | false
+  remove_category | :daypart   | false               | false
+  remove_early    | :daypart   | false               | false
+  rename_late     | :daypart   | true                | false
+  move_late       | :daypart   | true                | false
+  remove_late     | :daypart   | true                | false
+  replace_late    | :daypart   | true                | false
+  take_the_name   | :daypart   | true                | true
+  take_the_hours  | :daypart   | true                | true
+  fill_dayparts   | :daypart   | false               | true
 }
 
 fn Change.made(self) -> Mix {
-  var it = small_mix()
+  var it = @kind.small_mix()
   match self {
     :trade => it.trade(none, Trade { giver: 0, taker: 1 })
     :resize_hits => it.resize_list(0, 21)
     :rename_hits => it.relabel(0, "Theirs", [])
     :title_hits => it.relabel(0, "Hits", ["Their song"])
     :title_oldies => it.relabel(2, "Oldies", ["Their song"])
-    :remove_hits => it.remove_category(0, 1)
+    :remove_hits | :remove_category => it.remove_category(0, 1)
     :replace_hits => {
       it.remove_category(0, 1)
       _ = it.add_category("Theirs", ["Their song"])
     }
-    :fill_up => for name in ["Local", "Soul", "Live"] { _ = it.add_category(name, []) }
-  }
-
-  it
-}
-
-test "a form saves beside another tab's change, or else keeps what was typed and says why" {
-  set_time_limit(120s)
-  (is_adding, change) = (each(false, true), Change.all[each(0..Change.all.size)])
-  tab = open_with(small_mix())
-  tab.click(if is_adding { "Add a category" } else { "Edit Hits" })
-  tab.type("Name", "Mine")
-  tab.type(css("textarea"), "My song")
-  var expected = change.made()
-  store_mix(tab, expected)
-
-  is_stopped = if is_adding { change.stops_adding } else { change.stops_editing }
-  expect alerts(tab).size == Int(is_stopped)
-  expect tab.value(css("textarea")) == "My song"
-  if not is_stopped {
-    tab.click("Save")
-    if is_adding {
-      _ = expected.add_category("Mine", ["My song"])
-    } else {
-      expected.relabel(0, "Mine", ["My song"])
-    }
-  }
-
-  expect stored_mix(tab) == expected
-}
-
-fn mix_with_dayparts() -> Mix {
-  var it = small_mix()
-  _ = it.add_daypart("Early", on([0], 4, 6))
-  _ = it.add_daypart("Late", on([0], 20, 22))
-  it
-}
-
-// The forms edit Late to end at 11 pm, or add Monday from 11 pm to midnight.
-table DaypartChange | stops_editing: Bool | stops_adding: Bool {
-  trade_in_late     | false               | false
-  remove_category   | false               | false
-  remove_early      | false               | false
-  rename_late       | true                | false
-  move_late         | true                | false
-  remove_late       | true                | false
-  replace_late      | true                | false
-  take_the_name     | true                | true
-  take_the_hours    | true                | true
-  fill_up           | false               | true
-}
-
-fn DaypartChange.made(self) -> Mix {
-  var it = mix_with_dayparts()
-  match self {
+    :fill_categories => for name in ["Local", "Soul", "Live"] { _ = it.add_category(name, []) }
     :trade_in_late => it.trade(1, Trade { giver: 0, taker: 1 })
-    :remove_category => it.remove_category(0, 1)
     :remove_early => it.remove_daypart(0)
     :rename_late => it.change_daypart(1, "Theirs", on([0], 20, 22))
     :move_late => it.change_daypart(1, "Late", on([1], 20, 22))
@@ -347,38 +312,70 @@ fn DaypartChange.made(self) -> Mix {
     }
     :take_the_name => it.change_daypart(0, "MINE", on([0], 4, 6))
     :take_the_hours => it.change_daypart(0, "Early", on([0], 22, 6))
-    :fill_up => for day in 1..5 { _ = it.add_daypart("Day {day}", on([day], 0, 0)) }
+    :fill_dayparts => for day in 1..5 { _ = it.add_daypart("Day {day}", on([day], 0, 0)) }
   }
 
   it
 }
 
-test "a daypart's form saves beside another tab's change, or else keeps what was typed" {
-  set_time_limit(120s)
-  (is_adding, change) = (each(false, true), DaypartChange.all[each(0..DaypartChange.all.size)])
-  tab = open_with(mix_with_dayparts())
-  if is_adding {
-    type_daypart(tab, "Mine", "Mon", "11 pm", "12 am")
-  } else {
-    tab.click("Edit the daypart Late")
-    tab.type("Name", "Mine")
-    tab.type("End", "11 pm")
-  }
+// Each form is given the name Mine, and leaves this value in one other field.
+table Form     | field: Str                       | value: Str {
+  add_category | "textarea"                       | "My song"
+  edit_hits    | "textarea"                       | "My song"
+  add_daypart  | ".times label:last-child select" | "0"
+  edit_late    | ".times label:last-child select" | "23"
+}
 
+fn Kind.form(self, is_adding: Bool) -> Form {
+  match self {
+    :category => if is_adding { :add_category } else { :edit_hits }
+    :daypart => if is_adding { :add_daypart } else { :edit_late }
+  }
+}
+
+fn Form.fill_in(self, tab: BrowserTab) {
+  match self {
+    :add_category => type_category(tab, "Mine", titles: "My song")
+    :edit_hits => {
+      type_titles(tab, "Hits", "My song")
+      tab.type("Name", "Mine")
+    }
+    :add_daypart => type_daypart(tab, "Mine", "Mon", "11 pm", "12 am")
+    :edit_late => {
+      tab.click("Edit the daypart Late")
+      tab.type("Name", "Mine")
+      tab.type("End", "11 pm")
+    }
+  }
+}
+
+fn Form.save(self, edit it: Mix) {
+  match self {
+    :add_category => _ = it.add_category("Mine", ["My song"])
+    :edit_hits => it.relabel(0, "Mine", ["My song"])
+    :add_daypart => _ = it.add_daypart("Mine", on([0], 23, 0))
+    :edit_late => {
+      late = it.dayparts.find_where(daypart => daypart.name == "Late") else panic("it has gone")
+      it.change_daypart(late, "Mine", on([0], 20, 23))
+    }
+  }
+}
+
+test "a form saves beside another tab's change, or else keeps what was typed and says why" {
+  set_time_limit(120s)
+  (is_adding, change) = (each(false, true), Change.all[each(0..Change.all.size)])
+  form = change.kind.form(is_adding)
+  tab = open_with(change.kind.small_mix())
+  form.fill_in(tab)
   var expected = change.made()
   store_mix(tab, expected)
 
   is_stopped = if is_adding { change.stops_adding } else { change.stops_editing }
   expect alerts(tab).size == Int(is_stopped)
-  expect tab.value("Name") == "Mine" and tab.value("End") == if is_adding { "0" } else { "23" }
+  expect tab.value("Name") == "Mine" and tab.value(css(form.field)) == form.value
   if not is_stopped {
     tab.click("Save")
-    if is_adding {
-      _ = expected.add_daypart("Mine", on([0], 23, 0))
-    } else {
-      late = expected.dayparts.find_where(it => it.name == "Late") else panic("it has gone")
-      expected.change_daypart(late, "Mine", on([0], 20, 23))
-    }
+    form.save(edit expected)
   }
 
   expect stored_mix(tab) == expected
@@ -388,10 +385,8 @@ test "a daypart's form saves beside another tab's change, or else keeps what was
 // daypart, or else one that it has named.
 
 // The form is opened on Hits, which is the name of the first category and of the first daypart.
-// Its place is that category's color, or that daypart's letter.
-type Kind = category | daypart
-
-// An hour of one song is quick to draw.
+// Its place is that category's color, or that daypart's letter. An hour of one song is quick to
+// draw.
 fn starting_mix() -> Mix {
   var it = samples.three_way((0, 5), (1, 5), (0, 5))
   _ = it.add_daypart("Hits", on([0], 4, 6))
