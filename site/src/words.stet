@@ -1,9 +1,10 @@
 // How the page writes times and amounts.
+import ./rules/calendar { Day, days_in, hours_in_day }
 import ./rules/daypart { Times }
-import ./rules/habits { Day, Spell }
+import ./rules/habits { Spell }
 import ./rules/offer_rule { Cost }
 import ./rules/repeats { LookBack }
-import ./rules/rotation { Rotation, days_in_week, hours_in_day }
+import ./rules/rotation { Rotation }
 
 // A span such as "45 min", "8 h 20 min" or "2 d 7 h". From two days up, it's to the nearest hour.
 pub fn span(minutes: Int) -> Text {
@@ -72,10 +73,9 @@ pub fn spell_name(spell: Spell) -> Text {
 
 // A daypart's times, such as "Mon–Fri, 6 am to 10 am".
 pub fn times_of(times: Times) -> Text {
-  week: List<Day> = List.filled_by(days_in_week, day => day)
   hours = "{hour_name(times.from)} to {hour_name(times.to)}"
   next_day = if times.to <= times.from { " the next day" } else { "" }
-  "{days_of(week.filter(day => times.days[day]))}, {hours}{next_day}"
+  "{days_of(days_in(times.days))}, {hours}{next_day}"
 }
 
 pub fn usual_times(is_played: Bool) -> Text {

@@ -1,8 +1,9 @@
 // What the week holds for each song on a list.
+import ./calendar { days_in_week, hours_in_day }
 import ./log { Play }
 import ./mix { Mix }
 import ./repeats { LookBack }
-import ./rotation { Rotation, days_in_week, hours_in_day }
+import ./rotation { Rotation }
 
 // `hours` are the hours of the week in which the song plays, each once.
 pub type Airplay {

@@ -1,8 +1,8 @@
 // A daypart gives some of the week's hours a clock of their own.
 import unicode { name_key }
+import ./calendar { DayFlags, HourOfDay, hours_in_day, hours_in_week, starting_day }
 import ./clock { Clock }
 import ./labels
-import ./rotation { days_in_week, hours_in_day, hours_in_week }
 
 // The clock for the hours that no daypart covers.
 pub const usual_name = "Usual hour"
@@ -10,10 +10,8 @@ pub const usual_name = "Usual hour"
 // Each daypart of a mix has a letter of its own, which limits how many there can be.
 pub type Letter = a | b | c | d | e | f
 
-pub type HourOfDay = Int where 0 <= it < hours_in_day
-
 // It starts at `from` on each of the days that's true, counting from Monday.
-pub data Times { days: [Bool; days_in_week], from: HourOfDay, to: HourOfDay }
+pub data Times { days: DayFlags, from: HourOfDay, to: HourOfDay }
 
 pub data Daypart { letter: Letter, name: Text, times: Times, clock: Clock }
 
@@ -31,9 +29,7 @@ pub fn Times.has_hour(self, hour_of_week: Size) -> Bool {
   claim result == @covers(hour_of_week)
 
   (day, hour) = (hour_of_week / hours_in_day, hour_of_week % hours_in_day)
-  if @from < @to { return @from <= hour < @to and @days[day] }
-  day_before = (day + days_in_week - 1) % days_in_week
-  (hour >= @from and @days[day]) or (hour < @to and @days[day_before])
+  starting_day(@from, @to, day, hour) is some(start) and @days[start]
 }
 
 // Whether a daypart could have this name and these times beside the others.

@@ -22,12 +22,11 @@ spec fn times_heard(hearings: [Hearing], play: Play) -> Int {
 fn song_of(play: Play) -> (Size, Size) { (play.category, play.song) }
 
 pub fn keep(habit: Habit, plays: [Play]) -> Diary {
+  // This spells out when a play starts, so that it checks `Play.start` too.
   claim result.hearings.map(hearing => hearing.play)
     == plays.filter(play => habit.covers(play.hour * 60 + play.minute))
 
-  Diary {
-    hearings: numbered(plays.filter(play => habit.is_listening(play.hour * 60 + play.minute))),
-  }
+  Diary { hearings: numbered(plays.filter(play => habit.is_listening(play.start()))) }
 }
 
 // The log rounds a song's start down to the minute, which never moves it into a spell or out of

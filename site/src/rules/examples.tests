@@ -1,6 +1,7 @@
 // Values that several of the rules' tests start from.
+import ./calendar { HourOfDay }
 import ./clock { Trade }
-import ./daypart { HourOfDay, Times }
+import ./daypart { Times }
 import ./mix { Mix }
 import ./rotation { ListSize, Pace, Rotation, Share }
 import ./samples

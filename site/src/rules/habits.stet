@@ -1,10 +1,5 @@
 // When typical listeners have the radio on.
-import ./rotation { days_in_week, hours_in_day }
-
-const minutes_in_day = hours_in_day * 60
-
-pub type Day = Int where 0 <= it < days_in_week
-pub type MinuteOfDay = Int where 0 <= it < minutes_in_day
+import ./calendar { Day, MinuteOfDay, days_in_week, minutes_in_day, starting_day }
 
 // A spell of listening. One whose `to` comes before its `from` runs past midnight.
 pub data Spell { from: MinuteOfDay, to: MinuteOfDay }
@@ -28,12 +23,13 @@ pub fn Habit.is_listening(self, minute_of_week: Int) -> Bool {
   claim result == @covers(minute_of_week)
 
   (day, minute) = (minute_of_week / minutes_in_day % days_in_week, minute_of_week % minutes_in_day)
-  day_before = (day + days_in_week - 1) % days_in_week
-  @spells.any(spell => if spell.from <= spell.to {
-    spell.from <= minute < spell.to and @has_day(day)
-  } else {
-    (minute >= spell.from and @has_day(day)) or (minute < spell.to and @has_day(day_before))
-  })
+
+  // Unlike a daypart, a spell that ends as it starts is empty.
+  @spells.any(
+    spell => spell.from != spell.to
+      and starting_day(spell.from, spell.to, day, minute) is some(start)
+      and @days.has(start)
+  )
 }
 
 // No day's spell is cut short, or runs longer than another day's.
@@ -43,8 +39,6 @@ pub proof fn days_are_alike(spells: List<Spell>, day: Day, other: Day, minutes_o
   claim Habit { days: [day], spells }.is_listening((day * 1440 + minutes_on) % (7 * 1440))
     == Habit { days: [other], spells }.is_listening((other * 1440 + minutes_on) % (7 * 1440))
 }
-
-fn Habit.has_day(self, day: Int) -> Bool { @days.any(it => it == day) }
 
 pub table Listener | label: Str {
   commuter         | "Commuter"

@@ -1,7 +1,8 @@
 // The log has every song that the station plays in the week, in order.
+import ./calendar { hours_in_week }
 import ./clock { Clock }
 import ./mix { Mix }
-import ./rotation { Rotation, hours_in_week }
+import ./rotation { Rotation }
 
 // `hour` counts from the start of the week, and `slot` and `minute` from the start of that hour.
 pub data Play { hour: Size, slot: Size, minute: Size, category: Size, turn: Size, song: Size }

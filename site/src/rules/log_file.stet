@@ -1,10 +1,10 @@
 // The week's log as a spreadsheet.
 import csv
 import ../words
+import ./calendar { hours_in_day }
 import ./log
 import ./mix { Mix }
 import ./repeats { LookBack }
-import ./rotation { hours_in_day }
 import ./titles
 
 pub fn to_csv(mix: Mix, look_back: LookBack) -> Text {

@@ -1,10 +1,11 @@
 // A mix has the station's categories, and the clocks that divide its hours among them. A category
 // is known by its index in the mix. So is a daypart, where none stands for the usual hour.
 import json { Json }
+import ./calendar { hours_in_week }
 import ./clock { Clock, HourSize, Trade }
 import ./daypart { Daypart, Letter, Times }
 import ./labels
-import ./rotation { ListSize, Pace, Rotation, Share, hours_in_week }
+import ./rotation { ListSize, Pace, Rotation, Share }
 
 // Each category of a mix has a color of its own, which limits how many there can be.
 pub type Color = violet | teal | gold | blue | pink | lime

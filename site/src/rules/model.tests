@@ -1,16 +1,17 @@
 // A slow model, which plays the week from queues by README.md's rules, and compares every figure.
-import ./listener_offers { ListenerOffer }
 import ./airplay
+import ./calendar { Day }
+import ./chart_offers
 import ./clock { Trade }
 import ./daypart { Times }
 import ./diary
-import ./habits { Day, Habit, Spell }
+import ./habits { Habit, Spell }
 import ./link
+import ./listener_offers { ListenerOffer }
 import ./log
 import ./mix { Mix }
 import ./repeats { LookBack }
 import ./samples
-import ./chart_offers
 
 type Place = Int where 0 <= it <= 2
 type Songs = Int where 1 <= it <= 60

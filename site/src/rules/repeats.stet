@@ -1,7 +1,8 @@
 // A same-hour repeat is a play whose song had that hour on an earlier day too.
+import ./calendar { hours_in_day, hours_in_week }
 import ./log { Play }
 import ./mix { Mix }
-import ./rotation { Rotation, hours_in_day, hours_in_week }
+import ./rotation { Rotation }
 
 part proofs/repeats
 

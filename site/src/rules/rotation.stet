@@ -2,10 +2,7 @@
 //
 // A song is its place in the list. A turn is one of the category's plays, counted from the start of
 // the week. Songs, turns, days and hours all count from 0.
-
-pub const days_in_week = 7
-pub const hours_in_day = 24
-pub const hours_in_week = days_in_week * hours_in_day
+import ./calendar { hours_in_day, hours_in_week }
 
 // Twenty songs of three minutes fill an hour.
 pub const max_slots = 20

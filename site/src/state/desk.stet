@@ -2,11 +2,12 @@
 import storage
 import tab
 import extra/undo { History }
+import ../rules/calendar { hours_in_week }
 import ../rules/clock { Trade }
 import ../rules/daypart { Letter, Times }
 import ../rules/log { Play }
 import ../rules/mix { Mix }
-import ../rules/rotation { ListSize, hours_in_week }
+import ../rules/rotation { ListSize }
 import ../rules/samples
 import ../rules/titles
 

@@ -1,8 +1,8 @@
 // Edits a daypart's name and times, or removes it. With no letter, it adds a daypart.
 import widgets/dialog
+import ../rules/calendar { no_days }
 import ../rules/daypart { Letter, Problem, Times, usual_name }
 import ../rules/labels
-import ../rules/rotation { days_in_week }
 import ../state/desk
 import ../words
 import ./form_parts { DayBoxes, HourPicker }
@@ -11,7 +11,7 @@ import ./subject_form { SubjectForm, subject }
 pub view DaypartDialog(letter: Letter?, on.close) {
   live own = subject(desk.current.dayparts, Letter.all.size, letter.map(it => Int(it)))
   var typed_name: Text = @own.found?.name else ""
-  var times = @own.found?.times else Times { days: [false; days_in_week], from: 6, to: 10 }
+  var times = @own.found?.times else Times { days: no_days, from: 6, to: 10 }
   live name = labels.tidy(@typed_name)
   live problem = daypart.problem(@name, @times, @own.others)
 

@@ -1,7 +1,7 @@
 // The mix's clocks, and when each one plays.
 import icons { Icon }
+import ../rules/calendar { hours_in_day }
 import ../rules/daypart { Daypart, Letter, usual_name }
-import ../rules/rotation { hours_in_day }
 import ../state/desk
 import ../words
 import ./daypart_dialog { DaypartDialog }

@@ -1,6 +1,6 @@
 // A listener's week, with a disc for each song that they hear, beside those that they hear most.
+import ../rules/calendar { hours_in_day }
 import ../rules/diary { Diary, Hearing }
-import ../rules/rotation { hours_in_day }
 import ../state/desk
 import ../words
 

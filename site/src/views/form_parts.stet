@@ -1,9 +1,8 @@
 // The fields and buttons that several forms have.
-import ../rules/daypart { HourOfDay }
-import ../rules/rotation { days_in_week, hours_in_day }
+import ../rules/calendar { DayFlags, HourOfDay, hours_in_day }
 import ../words
 
-pub view DayBoxes(edit days: [Bool; days_in_week]) {
+pub view DayBoxes(edit days: DayFlags) {
   <div class="weekdays" role="group" aria-label="Days">
     for day, name in words.days key day {
       <label><input type="checkbox" checked={edit @days[day]}/>{name}</label>

@@ -1,30 +1,27 @@
 // Changes the days and times at which one listener tunes in.
 import time { TimeOfDay }
 import widgets/dialog
-import ../rules/habits { Day, Habit, Listener, MinuteOfDay, Spell }
-import ../rules/rotation { days_in_week }
+import ../rules/calendar { DayFlags, MinuteOfDay, days_in, flags_of }
+import ../rules/habits { Habit, Listener, Spell }
 import ../state/audience
 import ./form_parts { DayBoxes, FormFooter }
 
 const spell_names: List<Text> = ["First", "Then"]
 
 // What's in the form, which may be half filled.
-type Times { from: TimeOfDay? = none, to: TimeOfDay? = none }
-type Entries { is_on: [Bool; days_in_week], times: List<Times> }
+type TypedSpell { from: TimeOfDay? = none, to: TimeOfDay? = none }
+type Entries { days: DayFlags, spells: List<TypedSpell> }
 
 fn entries_for(habit: Habit) -> Entries {
-  var times = habit.spells.map(it => Times { from: time_of(it.from), to: time_of(it.to) })
-  while times.size < spell_names.size { times.push(Times {}) }
-  var is_on = [false; days_in_week]
-  for day in habit.days { is_on[day] = true }
-  Entries { is_on, times }
+  var spells = habit.spells.map(it => TypedSpell { from: time_of(it.from), to: time_of(it.to) })
+  while spells.size < spell_names.size { spells.push(TypedSpell {}) }
+  Entries { days: flags_of(habit.days), spells }
 }
 
 fn Entries.habit(self) -> Habit {
-  every_day: List<Day> = List.filled_by(days_in_week, day => day)
   Habit {
-    days: every_day.filter(day => @is_on[day]),
-    spells: @times.filter_map(it => Spell {
+    days: days_in(@days),
+    spells: @spells.filter_map(it => Spell {
       from: minute_of(try it.from),
       to: minute_of(try it.to),
     }),
@@ -34,7 +31,7 @@ fn Entries.habit(self) -> Habit {
 fn Entries.problem(self) -> Text? {
   habit = @habit()
   if habit.days.is_empty() { return "Choose at least one day." }
-  if habit.spells.is_empty() or @times.any(it => (it.from is none) != (it.to is none)) {
+  if habit.spells.is_empty() or @spells.any(it => (it.from is none) != (it.to is none)) {
     return "Give both a start and an end."
   }
 
@@ -62,11 +59,11 @@ pub view HabitDialog(listener: Listener, on.close) {
   <dialog.Dialog aria-label="Listening times" on.close={on.close()}>
     <form on.submit={save()}>
       <h2>"{listener.label}: listening times"</h2>
-      <DayBoxes days={edit @entries.is_on}/>
+      <DayBoxes days={edit @entries.days}/>
       for i, name in spell_names key i {
         <div class="times">
-          <label>"{name} from" <input type="time" value={edit @entries.times[i].from}/></label>
-          <label>"{name} until" <input type="time" value={edit @entries.times[i].to}/></label>
+          <label>"{name} from" <input type="time" value={edit @entries.spells[i].from}/></label>
+          <label>"{name} until" <input type="time" value={edit @entries.spells[i].to}/></label>
         </div>
       }
       <small class="muted">

@@ -3,11 +3,10 @@ import browser
 import fields
 import icons { Icon }
 import extra/data_table
-import ../rules/daypart { HourOfDay }
+import ../rules/calendar { HourOfDay, days_in_week, hours_in_day }
 import ../rules/log { Play }
 import ../rules/log_file
 import ../rules/repeats
-import ../rules/rotation { days_in_week, hours_in_day }
 import ../state/desk
 import ../state/lens
 import ../words

@@ -6,8 +6,8 @@ import ../rules/rotation { Rotation }
 import ../state/desk
 import ../state/lens
 import ../words
-import ./follow { Follow }
 import ./chart_sizes { ChartSizes }
+import ./follow { Follow }
 import ./week_chart { WeekChart }
 
 pub view Week() {

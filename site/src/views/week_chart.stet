@@ -1,7 +1,8 @@
 // One category's week, with a row for each day and a bar for each play. A bar's shade is its song's
 // place on the list, so a list that's stuck shows as upright stripes.
+import ../rules/calendar { hours_in_day }
 import ../rules/repeats
-import ../rules/rotation { Rotation, hours_in_day }
+import ../rules/rotation { Rotation }
 import ../state/lens
 import ../words
 
