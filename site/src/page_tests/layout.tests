@@ -1,7 +1,8 @@
 // The largest mixes fit every width of screen.
 import test_tabs { css, open_tab }
+import ../rules/category { Color }
 import ../rules/examples { on, with_daypart }
-import ../rules/mix { Color, Mix, Written, WrittenCategory }
+import ../rules/mix { Mix, Written, WrittenCategory }
 import ./steps { store_mix }
 
 with test_tabs

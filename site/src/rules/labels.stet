@@ -1,7 +1,7 @@
 // A category's labels are its name and the titles that were typed for it. A scheduler knows
 // categories and songs only by these, so no two in a mix may read the same.
 import unicode { name_key }
-import ./mix { Category, WrittenCategory }
+import ./category { Category }
 import ./rotation { max_songs }
 
 // A name or title as a reader sees it, with one plain space between its words. Any that comes from
@@ -105,19 +105,6 @@ pub fn have_problem(categories: [Category]) -> Bool {
   }
 
   false
-}
-
-// Gives a name to a category that has none, numbers a name that's taken, and drops any title that
-// has come before.
-pub fn mended(take categories: List<WrittenCategory>) -> List<WrittenCategory> {
-  var names = Set<Text>(), titles = Set<Text>()
-  for edit it in categories {
-    it.name = mended_name(it.name, edit names)
-    it.titles.truncate(max_songs)
-    it.titles.retain(title => titles.add(name_key(title)))
-  }
-
-  categories
 }
 
 pub fn mended_name(name: Str, edit taken: Set<Text>) -> Text {

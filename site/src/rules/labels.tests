@@ -1,7 +1,7 @@
 import codec
 import json
 import ./link
-import ./mix { Written }
+import ./mix { Written, WrittenCategory }
 import ./samples
 import ./titles
 

@@ -1,6 +1,7 @@
 // Mixes to start from.
+import ./category { Category }
 import ./clock { Clock }
-import ./mix { Category, Mix }
+import ./mix { Mix }
 import ./rotation { ListSize, Share }
 import ./shelf { Saved, Shelf }
 

@@ -1,9 +1,10 @@
 // Songs' titles. A list that has none gets made-up ones, since a repeat is easier to spot by name
 // than by number.
 import unicode { name_key }
+import ./category { Category, Color }
 import ./labels { are_apart, has_no_double }
 import ./log { Play }
-import ./mix { Category, Color, Mix }
+import ./mix { Mix }
 
 const first_words = words_of("""
   Paper Neon Midnight Golden Electric Velvet Lonely Summer Silver Wild Broken Little Northern

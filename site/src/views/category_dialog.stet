@@ -1,7 +1,7 @@
 // Edits a category's name and titles, or removes it. With no color, it adds a category.
 import widgets/dialog
+import ../rules/category { Category, Color, size_after }
 import ../rules/labels { Problem }
-import ../rules/mix { Category, Color }
 import ../rules/rotation { max_songs }
 import ../rules/titles
 import ../state/desk
@@ -52,7 +52,7 @@ pub view CategoryDialog(color: Color?, on.close) {
 
 // What saving these titles would make of the list.
 view Forecast(category: Category?, listed: [Text]) {
-  live songs = mix.size_after(category, listed)
+  live songs = size_after(category, listed)
 
   <div class="forecast" role="status">
     <p>

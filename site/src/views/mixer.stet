@@ -1,8 +1,8 @@
 // The controls for the mix: the hour, and a strip for each category.
 import icons { Icon }
 import widgets/toasts
+import ../rules/category { Category, Color }
 import ../rules/daypart { Letter, usual_name }
-import ../rules/mix { Category, Color }
 import ../rules/rotation { ListSize }
 import ../state/desk
 import ../words

@@ -1,5 +1,5 @@
 // The button for a suggested size, which takes only the offer that it showed as the press began.
-import ../rules/mix { Color }
+import ../rules/category { Color }
 import ../rules/rotation { ListSize, Rotation }
 import ../state/desk
 import ../words

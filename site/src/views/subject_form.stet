@@ -1,7 +1,7 @@
 // What the forms for a category and a daypart have in common. The one that a form was opened on is
 // its subject, which another tab may move, change, remove or replace while the form is open.
+import ../rules/category { Category }
 import ../rules/daypart { Daypart }
-import ../rules/mix { Category }
 import ./form_parts { FormFooter }
 
 pub trait Subject {
