@@ -2,15 +2,12 @@
 import ./calendar { days_in_week, hours_in_day }
 import ./log { Play }
 import ./mix { Mix }
-import ./repeats { LookBack }
 import ./rotation { Rotation }
 
+part proofs/airplay
+
 // `hours` are the hours of the week in which the song plays, each once.
-pub type Airplay {
-  pub readonly plays: Size = 0,
-  pub readonly repeats: Size = 0,
-  pub readonly hours: List<Size> = [],
-}
+pub type Airplay { pub readonly plays: Size = 0, pub readonly hours: List<Size> = [] }
   claim are_in_order(@hours)
 
 spec fn are_in_order(hours: [Size]) -> Bool {
@@ -20,7 +17,7 @@ spec fn are_in_order(hours: [Size]) -> Bool {
 }
 
 // Returns the airplay of every song, in the list's order.
-pub fn by_song(rotation: Rotation, look_back: LookBack) -> List<Airplay> {
+pub fn by_song(rotation: Rotation) -> List<Airplay> {
   claim never panics
   claim result.size == rotation.songs
   claim every song, airplay in result {
@@ -33,9 +30,9 @@ pub fn by_song(rotation: Rotation, look_back: LookBack) -> List<Airplay> {
   }
 
   var songs = List.filled(rotation.songs, Airplay {})
-  for turn, is_repeat in repeats.marks(rotation, look_back) {
+  for turn in 0..rotation.turns_in_week() {
     invariant songs.size == rotation.songs
-    invariant every it in songs { it.repeats <= it.plays <= turn }
+    invariant every it in songs { it.plays <= turn }
     invariant every place, it in songs {
       it.plays == range_list(0, turn).count(earlier => earlier % rotation.songs == place)
     }
@@ -54,7 +51,6 @@ pub fn by_song(rotation: Rotation, look_back: LookBack) -> List<Airplay> {
 
     edit song = songs[rotation.song_at(turn)]
     song.plays += 1
-    song.repeats += Int(is_repeat)
     hour = rotation.hour_of(turn)
     if song.hours.last() != hour { song.hours.push(hour) }
   }
@@ -113,75 +109,12 @@ spec fn days_with(hours: [Size], hour: Size) -> Int {
   [0, 1, 2, 3, 4, 5, 6].count(day => hours.has(day * 24 + hour))
 }
 
-proof fn each_day_counts_once(hours: [Size], hour: Size) {
-  require are_in_order(hours) and hour < 24
-  claim hours.count(reached => reached % 24 == hour) == days_with(hours, hour)
-
-  if hours.size > 0 { each_day_counts_once(hours[..hours.size - 1], hour) }
-}
-
-// Whether these two plays are of one song on the category's list.
-spec fn is_return(plays: [Play], category: Size, first: Size, again: Size) -> Bool {
-  plays[first].category == category
-    and plays[again].category == category
-    and plays[first].song == plays[again].song
-}
-
-spec fn is_a_wait(plays: [Play], category: Size, minutes: Int) -> Bool {
-  any again in 0..plays.size {
-    any first in 0..again {
-      is_return(plays, category, first, again)
-        and plays[again].start() - plays[first].start() == minutes
-    }
-  }
-}
-
-// No song that returns before `end` has waited less than this.
-spec fn is_within_each_wait(plays: [Play], category: Size, wait: Int?, end: Int) -> Bool {
-  every again in 0..end {
-    every first in 0..again {
-      if is_return(plays, category, first, again) {
-        wait is some(minutes) and minutes <= plays[again].start() - plays[first].start()
-      }
-    }
-  }
-}
-
-// The fewest minutes between two plays of one song, or none if no song plays twice.
-pub fn soonest_return(plays: [Play], category: Size) -> Int? {
-  claim if result is some(minutes) { is_a_wait(plays, category, minutes) }
-  claim if log.is_in_time_order(plays) { is_within_each_wait(plays, category, result, plays.size) }
-
-  var latest = Map<Size, Size>(), soonest: Int? = none
-  for at, play in plays {
-    invariant every song, last in latest {
-      last < at and plays[last].category == category and plays[last].song == song
-    }
-
-    invariant every earlier in 0..at {
-      if plays[earlier].category == category {
-        latest.get(plays[earlier].song) is some(last) and earlier <= last
-      }
-    }
-
-    if play.category != category { continue }
-    if latest.get(play.song) is some(before) {
-      wait = play.start() - plays[before].start()
-      soonest = min(wait, soonest else wait)
-    }
-
-    latest[play.song] = at
-  }
-
-  soonest
-}
-
 // How many songs land at some hour on every day of the week.
 pub fn stuck_songs(rotation: Rotation) -> Size {
   claim result == range_list(0, rotation.songs).count(song => is_stuck(rotation, song))
 
   var stuck: Size = 0
-  for song, airplay in by_song(rotation, :day_before) {
+  for song, airplay in by_song(rotation) {
     daily = airplay.daily_hours()
     prove every hour in 0..24 { daily.has(hour) == has_turn_daily(rotation, song, hour) }
     prove daily.is_empty() or (daily.has(daily[0]) and has_turn_daily(rotation, song, daily[0]))
@@ -207,18 +140,12 @@ spec fn lands_daily(plays: [Play], category: Size, song: Int, hour: Size) -> Boo
 }
 
 // A song's daily hours are just those at which the log has it every day.
-pub proof fn daily_hours_are_the_logs(
-  mix: Mix,
-  plays: [Play],
-  category: Size,
-  song: Size,
-  look_back: LookBack,
-) {
+pub proof fn daily_hours_are_the_logs(mix: Mix, plays: [Play], category: Size, song: Size) {
   require plays == log.of_week(mix) and category < mix.categories.size
   require song < mix.categories[category].songs
 
   spec rotation = mix.rotation(category)
-  spec airplay = by_song(rotation, look_back)[song]
+  spec airplay = by_song(rotation)[song]
   claim every hour in 0..168 {
     airplay.hours.has(hour) == log.has_play(plays, category, song, hour)
   }
@@ -227,13 +154,7 @@ pub proof fn daily_hours_are_the_logs(
     airplay.daily_hours().has(hour) == lands_daily(plays, category, song, hour)
   }
 
-  // The log follows the rotation, so what's true of one is true of the other.
-  log.follows_each_rotation(mix, plays, category)
-  prove every hour in 0..168 {
-    airplay.hours.has(hour) == log.has_play(plays, category, song, hour)
-  } by {
-    log.has_play_for_each_turn(plays, category, rotation, song, hour)
-  }
+  turns_are_the_logs(mix, plays, category, song)
 }
 
 // The headline counts just the songs that the log has at some one hour every day.
@@ -244,15 +165,9 @@ pub proof fn stuck_songs_are_the_logs(mix: Mix, plays: [Play], category: Size) {
   claim stuck_songs(rotation) == range_list(0, rotation.songs)
     .count(song => any hour in 0..24 { lands_daily(plays, category, song, hour) })
 
-  // The log follows the rotation, so what's true of one is true of the other.
-  log.follows_each_rotation(mix, plays, category)
   prove every song in 0..rotation.songs {
     is_stuck(rotation, song) == any hour in 0..24 { lands_daily(plays, category, song, hour) }
   } by {
-    prove every hour in 0..168 {
-      rotation.has_turn(song, hour) == log.has_play(plays, category, song, hour)
-    } by {
-      log.has_play_for_each_turn(plays, category, rotation, song, hour)
-    }
+    turns_are_the_logs(mix, plays, category, song)
   }
 }

@@ -2,25 +2,25 @@ import ./examples { by_day, steady }
 import ./samples { three_way }
 
 test "a song that's back every four hours has the same six hours all week" {
-  song = by_song(steady(5, 20), :day_before)[5]
-  expect (song.plays, song.repeats) == (42, 36)
+  song = by_song(steady(5, 20))[5]
+  expect song.plays == 42
   expect song.daily_hours() == [1, 5, 9, 13, 17, 21]
   expect song.hours_reached() == song.daily_hours()
 }
 
 test "a song that's back every 25 hours comes an hour later each day" {
-  song = by_song(steady(1, 25), :whole_week)[3]
-  expect (song.plays, song.repeats) == (7, 0)
+  song = by_song(steady(1, 25))[3]
+  expect song.plays == 7
   expect song.hours_reached() == [3, 4, 5, 6, 7, 8, 9] and song.daily_hours() == []
 }
 
 test "a song that plays twice in an hour is in that hour once" {
-  song = by_song(steady(2, 1), :day_before)[0]
+  song = by_song(steady(2, 1))[0]
   expect (song.plays, song.hours.size) == (336, 168)
 }
 
 test "the end of a long list doesn't play this week" {
-  songs = by_song(steady(1, 170), :day_before)
+  songs = by_song(steady(1, 170))
   expect songs[167].plays == 1 and songs[168] == Airplay {}
 }
 
@@ -42,7 +42,7 @@ test "the stuck songs are those that a search of the log finds" {
   rotation = steady(slots, songs)
   every_hour: List<Size> = List.filled_by(24, hour => hour)
   var stuck = 0
-  for song, airplay in by_song(rotation, :whole_week) {
+  for song, airplay in by_song(rotation) {
     daily =
       every_hour.filter(hour => [0, 1, 2, 3, 4, 5, 6].all(day => seen.has((song, day * 24 + hour))))
     expect airplay.daily_hours() == daily
@@ -54,5 +54,5 @@ test "the stuck songs are those that a search of the log finds" {
 
 test "a list that waits overnight is stuck if it fits the day's 85 turns" {
   expect stuck_songs(by_day(17)) == 17 and stuck_songs(by_day(20)) == 0
-  expect by_song(by_day(17), :day_before)[0].daily_hours() == [5, 8, 11, 15, 18]
+  expect by_song(by_day(17))[0].daily_hours() == [5, 8, 11, 15, 18]
 }

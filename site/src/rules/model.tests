@@ -11,6 +11,7 @@ import ./listener_offers { ListenerOffer }
 import ./log
 import ./mix { Mix }
 import ./repeats { LookBack }
+import ./returns
 import ./samples
 
 type Place = Int where 0 <= it <= 2
@@ -104,7 +105,7 @@ test "any dayparts give the week that queues do" (parts: Parts, songs: Songs, wa
   spins = spins_of(station, owners, 0, songs)
   expect plays.filter(it => it.category == 0).map(it => Spin { minute: it.start(), song: it.song })
     == spins
-  expect airplay.soonest_return(plays, 0) == soonest_in(spins, songs)
+  expect returns.soonest_return(plays, 0) == soonest_in(spins, songs)
 
   rotation = station.rotation(0)
   expect repeats.count(rotation, way) == repeats_in(spins, way)

@@ -8,7 +8,7 @@ import ../words
 const max_hours_listed = 8
 
 pub view Follow() {
-  live songs = airplay.by_song(desk.rotation, lens.look_back)
+  live songs = airplay.by_song(desk.rotation)
 
   <div class="row">
     <select aria-label="Song to follow" value={lens.followed} on.change={lens.follow(value)}>

@@ -2,6 +2,7 @@
 import widgets/tabs
 import ../rules/airplay
 import ../rules/repeats { LookBack }
+import ../rules/returns
 import ../rules/rotation { Rotation }
 import ../state/desk
 import ../state/lens
@@ -13,7 +14,7 @@ import ./week_chart { WeekChart }
 pub view Week() {
   live indexes: List<Size> = List.filled_by(desk.current.categories.size, index => index)
   live soonest =
-    airplay.soonest_return(desk.plays, desk.selected).map(words.span) else "none this week"
+    returns.soonest_return(desk.plays, desk.selected).map(words.span) else "none this week"
 
   <section class="panel color-{desk.category.color.name}" aria-label="The week">
     <header>
