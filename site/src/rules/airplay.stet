@@ -31,7 +31,6 @@ pub fn by_song(rotation: Rotation) -> List<Airplay> {
 
   var songs = List.filled(rotation.songs, Airplay {})
   for turn in 0..rotation.turns_in_week() {
-    invariant songs.size == rotation.songs
     invariant every it in songs { it.plays <= turn }
     invariant every place, it in songs {
       it.plays == range_list(0, turn).count(earlier => earlier % rotation.songs == place)

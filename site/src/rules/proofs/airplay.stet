@@ -8,7 +8,7 @@ proof fn each_day_counts_once(hours: [Size], hour: Size) {
   if hours.size > 0 { each_day_counts_once(hours[..hours.size - 1], hour) }
 }
 
-// The log follows the rotation, so what's true of one is true of the other.
+// A song has a turn in just those hours in which the log has it.
 proof fn turns_are_the_logs(mix: Mix, plays: [Play], category: Size, song: Size) {
   require plays == log.of_week(mix) and category < mix.categories.size
 
@@ -16,6 +16,7 @@ proof fn turns_are_the_logs(mix: Mix, plays: [Play], category: Size, song: Size)
   claim every hour in 0..168 {
     rotation.has_turn(song, hour) == log.has_play(plays, category, song, hour)
   } by {
+    // The log follows the rotation, so what's true of one is true of the other.
     log.follows_each_rotation(mix, plays, category)
     log.has_play_for_each_turn(plays, category, rotation, song, hour)
   }
